@@ -5,9 +5,11 @@ import json { Json }
 import keys
 import sql { Row }
 import server/auth
-import server/http { MaybeStaff, Staff }
+import server/db { Tx }
+import server/http { MaybeStaff, SignedIn, Staff }
 import server/row_ids
 import server/tables
+import ./licences { Licence }
 
 // ## Callers
 
@@ -42,6 +44,10 @@ pub fn sign_in(request: http.SignInRequest, admin_token: keys.Key) -> auth.SignI
   })
 }
 
+pub fn account_id(caller: SignedIn<Text>) -> Int {
+  caller.id.to_int() else panic("sign_in names each caller by their account's number")
+}
+
 // ## Accounts
 
 pub type Accounts {}
@@ -57,3 +63,16 @@ pub Accounts is row_ids.Table {
 }
 
 pub fn accounts_to_manage(_: Officer) -> sql.Writable<Accounts, sql.Everyone> { Accounts.rows() }
+
+pub fn accounts() -> sql.Rows<Accounts> { Accounts.rows().read_only() }
+
+pub type Licences {}
+Licences is tables.Shared { name = "licence" }
+
+pub fn licences_to_manage(_: Officer) -> sql.Writable<Licences, sql.Everyone> { Licences.rows() }
+
+// Officers see everyone's licence, and a searcher only their own.
+pub fn visible_licence(edit tx: Tx, user: User, id: Int) -> Licence? {
+  if user.staff is none and id != account_id(user.caller) { return none }
+  tx.one<Licence>("select * from {Licences.rows()} where account_id = {id}")
+}

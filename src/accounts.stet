@@ -1,16 +1,23 @@
-// Finds officers add accounts, and hand out their tokens.
+// Finds officers add accounts, hand out their tokens, and record searchers' licences.
+import error
 import json { Json }
 import sql { Row }
 import server/auth
-import server/db { Tx }
+import server/db { Page, Tx }
 import server/http { Created }
+import server/owned
 import server/row
 import server/row_ids { Id }
 import server/verbs { Verbs }
-import ./access { Accounts, Officer, Role }
+import ./access { Accounts, Officer, Role, User }
+import ./licences { Licence }
 
 pub fn add_routes(edit router: http.Router<Text>) {
   router.change("POST /accounts", add_account)
+  router.read("GET /accounts", list_accounts)
+  router.query("GET /accounts/:id", show_account)
+  router.query("GET /me", show_own_account)
+  router.change("PUT /accounts/:id/licence", set_licence)
 
   // A token is never stored, so a retry can't be sent the same one. It gets a new one.
   router.change("POST /accounts/:id/token", replace_token, key: :ignored)
@@ -35,4 +42,34 @@ fn replace_token(officer: Officer, edit tx: Tx, id: Int) -> http.Response {
     "update {access.accounts_to_manage(officer)} set token_hash = {token.hash} where id = {id}"
   )
   http.json_with_token(201, "token", token)
+}
+
+fn list_accounts(_: User, paging: owned.Wanted<100>) -> Page<Account> {
+  db.page<Account>(access.accounts(), "id", paging.page())
+}
+
+data Profile is Json { id: Int, name: Text, role: Role, licence: Licence? }
+
+fn show_account(user: User, edit tx: Tx, id: Int) -> Profile {
+  account = error.found(tx.find<Account>(access.accounts(), id))
+  licence = access.visible_licence(edit tx, user, id)
+  Profile { id, name: account.name, role: account.role, licence }
+}
+
+fn show_own_account(user: User, edit tx: Tx) -> Profile {
+  show_account(user, edit tx, access.account_id(user.caller))
+}
+
+// This also renews a licence, or with a date in the past, revokes it.
+fn set_licence(officer: Officer, edit tx: Tx, id: Int, licence: Licence) {
+  account = error.found(tx.find<Account>(access.accounts(), id))
+  if account.role != :searcher {
+    fail error.conflict("only a searcher can have a licence", code: "not_a_searcher")
+  }
+
+  tx.execute("""
+    insert into {access.licences_to_manage(officer)} (account_id, number, expires_on)
+    values ({id}, {licence.number}, {licence.expires_on})
+    on conflict (account_id) do update set number = excluded.number, expires_on = excluded.expires_on
+    """)
 }

@@ -23,3 +23,25 @@ test "only an officer hands out tokens, and a new token ends the last one" {
     expect officer().post("/accounts/9/token", "").status() == 404
   })
 }
+
+test "only an officer records a licence, and only for a searcher" {
+  with_server(() => {
+    ann = scene.add_searcher("ann")
+    expect ann.put("/accounts/2/licence", `{"number":"1","expires_on":"2099-01-01"}`).status()
+      == 403
+    expect scene.set_licence(2, "2031-01-01").status() == 204
+    expect ann.get("/me").json_at("licence") == `{"number":"PLA-2","expires_on":"2031-01-01"}`
+    expect scene.set_licence(1, "2031-01-01").text_at("code") == "not_a_searcher"
+    expect scene.set_licence(9, "2031-01-01").status() == 404
+  })
+}
+
+test "searchers see each other's names, but not their licences" {
+  with_server(() => {
+    (_, bo) = (scene.add_searcher("ann"), scene.add_searcher("bo"))
+    ann_in_public = `{"id":2,"name":"ann","role":"searcher"}`
+    expect bo.get("/accounts/2").body == ann_in_public
+    expect bo.get("/accounts").json_at("items.1") == ann_in_public
+    expect officer().get("/accounts/2").text_at("licence.number") == "PLA-2"
+  })
+}

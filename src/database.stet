@@ -21,5 +21,14 @@ pub Migrations is db.Schema {
         insert into account (name, role) values ('admin', 'officer')
         """,
     ),
+    db.step(
+      "create_licence",
+      """
+        create table licence (
+          account_id bigint primary key references account,
+          number text not null,
+          expires_on date not null)
+        """,
+    ),
   ]
 }

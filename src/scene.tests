@@ -3,7 +3,7 @@
 import json
 import keys { FakeKeys }
 import server/db { Schema }
-import server/scenarios { TestClient, as_user }
+import server/scenarios { Reply, TestClient, as_user }
 import server/test_db
 import ./database
 import ./main
@@ -28,4 +28,15 @@ pub fn add_account(name: Str, role: Str) -> TestClient {
   body = json.object().put("name", name).put("role", role).finish()
   id = officer().post("/accounts", body).int_at("id")
   with_token(name, officer().post("/accounts/{id}/token", "").text_at("token"))
+}
+
+pub fn set_licence(account_id: Int, expires_on: Str) -> Reply {
+  licence = json.object().put("number", "PLA-{account_id}").put("expires_on", expires_on)
+  officer().put("/accounts/{account_id}/licence", licence.finish())
+}
+
+pub fn add_searcher(name: Str) -> TestClient {
+  searcher = add_account(name, "searcher")
+  expect set_licence(searcher.get("/me").int_at("id"), "2029-12-31").status() == 204
+  searcher
 }
