@@ -1,6 +1,7 @@
 // Who is calling, and which rows they may reach. A statement can't name a table, and has to take it
 // from one of these functions, so a handler can't forget whose its rows are.
 
+import error
 import json { Json }
 import keys
 import sql { Row }
@@ -9,6 +10,7 @@ import server/db { Tx }
 import server/http { MaybeStaff, SignedIn, Staff }
 import server/row_ids
 import server/tables
+import server/verbs
 import ./licences { Licence }
 
 // ## Callers
@@ -22,6 +24,21 @@ pub type Officer = Staff<Text>
 
 // Anyone who is signed in, whether a searcher or a finds officer.
 pub type User = MaybeStaff<Text>
+
+// A searcher whose licence is current.
+pub check Licensed { pub readonly user: User, pub readonly id: Int }
+
+pub Licensed is verbs.Caller<Text> {
+  checks = ["licensed"]
+  fn admit(take by: User, _given: (), edit tx: Tx) -> Licensed {
+    id = account_id(by.caller)
+    if not (visible_licence(edit tx, by, id) is some(licence) and licence.is_current(Clock.now())) {
+      fail error.forbidden("this takes a current licence", code: "not_licensed")
+    }
+
+    Licensed { user: by, id }
+  }
+}
 
 // The first migration adds this account, which is an officer's.
 const admin_id: Str = "1"
@@ -76,3 +93,29 @@ pub fn visible_licence(edit tx: Tx, user: User, id: Int) -> Licence? {
   if user.staff is none and id != account_id(user.caller) { return none }
   tx.one<Licence>("select * from {Licences.rows()} where account_id = {id}")
 }
+
+// ## Fragments and objects
+// Everyone who is signed in may read these, since that's how fits are found.
+
+pub type Fragments {}
+
+Fragments is tables.Shared {
+  name = "fragment"
+  fixed = ["holder_id", "edge_count"]
+}
+
+pub Fragments is row_ids.Table {
+  Key = Int
+  fn column() -> row_ids.Column { Fragments.whole().ids_in("id") }
+}
+
+pub fn fragments() -> sql.Rows<Fragments> { Fragments.rows().read_only() }
+
+pub fn own_fragments(user: User) -> sql.Writable<Fragments, sql.Everyone> {
+  Fragments.rows().restrict_to("holder_id = {account_id(user.caller)}")
+}
+
+pub type Objects {}
+Objects is tables.Shared { name = "object" }
+
+pub fn objects_to_regroup() -> sql.Writable<Objects, sql.Everyone> { Objects.rows() }

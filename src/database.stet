@@ -1,5 +1,6 @@
 // The tables, and the rules that the database keeps whichever route writes to them.
 import server/db
+import server/db_rules
 import server/idempotency_sql
 
 pub type Migrations {}
@@ -28,6 +29,43 @@ pub Migrations is db.Schema {
           account_id bigint primary key references account,
           number text not null,
           expires_on date not null)
+        """,
+    ),
+    db.step(
+      "create_object_and_fragment",
+      """
+        create table object (
+          id bigserial primary key,
+          materials text[] not null check (cardinality(materials) > 0),
+          earliest_year bigint not null,
+          latest_year bigint not null check (earliest_year <= latest_year),
+          fragment_count bigint not null,
+          holder_ids bigint[] not null);
+        create table fragment (
+          id bigint primary key,
+          object_id bigint not null references object,
+          holder_id bigint not null references account,
+          description text not null,
+          materials text[] not null,
+          earliest_year bigint not null,
+          latest_year bigint not null,
+          edge_count bigint not null);
+        create index fragment_by_object on fragment (object_id, id);
+        create index fragment_by_holder on fragment (holder_id, id)
+        """,
+    ),
+    db_rules.on_update("holder_never_changes", "fragment", "new.holder_id = old.holder_id"),
+    // An object always has a material and a year, so its fragments have those in common.
+    db_rules.always(
+      "fragment_allows_its_object",
+      "fragment",
+      """
+        exists (
+          select 1 from object
+          where object.id = fragment.object_id
+            and object.materials <@ fragment.materials
+            and object.earliest_year >= fragment.earliest_year
+            and object.latest_year <= fragment.latest_year)
         """,
     ),
   ]

@@ -40,3 +40,30 @@ pub fn add_searcher(name: Str) -> TestClient {
   expect set_licence(searcher.get("/me").int_at("id"), "2029-12-31").status() == 204
   searcher
 }
+
+// The body that records a fragment with four edges.
+pub fn fragment(
+  materials: [Str] = ["stoneware"],
+  earliest_year: Int = 1550,
+  latest_year: Int = 1700,
+) -> Text {
+  attribution = json.object()
+    .put("materials", materials)
+    .put("earliest_year", earliest_year)
+    .put("latest_year", latest_year)
+  json.object().object("attribution", attribution).put("edge_count", 4).finish()
+}
+
+pub fn record(
+  searcher: TestClient,
+  materials: [Str] = ["stoneware"],
+  earliest_year: Int = 1550,
+  latest_year: Int = 1700,
+) -> Int {
+  searcher.post("/fragments", fragment(materials, earliest_year, latest_year)).int_at("id")
+}
+
+// The ids on one page of a list.
+pub fn ids(page: Reply) -> List<Int> {
+  List.filled_by(page.int_at("items.size"), at => page.int_at("items.{at}.id"))
+}

@@ -1,0 +1,95 @@
+// The routes that record fragments and show them.
+import error
+import json { Json }
+import sql { Row }
+import server/db { Page, Tx }
+import server/http { Created }
+import server/owned
+import server/row
+import server/row_ids { Id }
+import server/verbs { Verbs }
+import ./access { Fragments, Licensed, User }
+import ./attribution { Attribution, Material, Year }
+
+const max_fragments_per_searcher = 50_000
+
+pub fn add_routes(edit router: http.Router<Text>) {
+  router.change("POST /fragments", record_fragment)
+  router.query("GET /fragments", list_fragments)
+  router.query("GET /fragments/:id", show_fragment)
+}
+
+type Description = Text where it.char_count() <= 2000, "must be at most 2,000 characters"
+
+// A fragment's broken edges are numbered from 1 to this.
+type EdgeCount = Int where 1 <= it <= 1000
+
+data NewFragment is Json {
+  description: Description = "",
+  attribution: Attribution,
+  edge_count: EdgeCount,
+}
+
+data Fragment is Json, Row {
+  id: Id<Fragments>,
+  object_id: Int,
+  holder_id: Int,
+  description: Text,
+  attribution: Attribution,
+  edge_count: Int,
+}
+
+fn record_fragment(searcher: Licensed, edit tx: Tx, new: NewFragment) -> Created<Fragment> {
+  own = access.own_fragments(searcher.user)
+  if row.required(tx.one<Int>("select count(*) from {own}")) >= max_fragments_per_searcher {
+    fail error.conflict(
+      "you have recorded as many fragments as one searcher may",
+      code: "over_quota",
+    )
+  }
+
+  // A fragment starts as an object of its own, which has the same number.
+  Attribution { materials, earliest_year, latest_year } = new.attribution
+  id = row.required(tx.execute_one<Int>("""
+    insert into {access.objects_to_regroup()}
+      (materials, earliest_year, latest_year, fragment_count, holder_ids)
+    values ({materials}::text[], {earliest_year}, {latest_year}, 1, array[{searcher.id}::bigint])
+    returning id
+    """))
+  tx.execute("""
+    insert into {own}
+      (id, object_id, holder_id, description, materials, earliest_year, latest_year, edge_count)
+    values ({id}, {id}, {searcher.id}, {new.description}, {materials}::text[], {earliest_year},
+      {latest_year}, {new.edge_count})
+    """)
+  Created(show_fragment(searcher.user, edit tx, id))
+}
+
+fn show_fragment(_: User, edit tx: Tx, id: Int) -> Fragment {
+  error.found(tx.find<Fragment>(access.fragments(), id))
+}
+
+// `material` and `year` find the fragments that could be of that material or from that year.
+data Filter is http.Query {
+  object_id: Int? = none,
+  holder_id: Int? = none,
+  material: Material? = none,
+  year: Year? = none,
+}
+
+fn list_fragments(
+  _: User,
+  edit tx: Tx,
+  filter: Filter,
+  paging: owned.Wanted<100>,
+) -> Page<Fragment> {
+  var rows = access.fragments()
+  if filter.object_id is some(id) { rows = rows.where("object_id = {id}") }
+  if filter.holder_id is some(id) { rows = rows.where("holder_id = {id}") }
+  if filter.material is some(material) { rows = rows.where("{material} = any(materials)") }
+  if filter.year is some(year) {
+    rows = rows.where("{year} between earliest_year and latest_year")
+  }
+
+  tx.page<Fragment>(rows, "id", paging.page())
+}
