@@ -8,3 +8,7 @@ limits src/main.stet
   // One file says which rows a statement can reach. Plain SQL can reach any.
   only src/access may use server/tables
   nobody may use db.unchecked
+
+  // Fits and objects can't reveal a find spot, since their code can't read one.
+  only src/find_spots may use src/access.own_find_spots, src/access.visible_find_spots
+  only src/fragments may use src/find_spots.visible_to

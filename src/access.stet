@@ -119,3 +119,26 @@ pub type Objects {}
 Objects is tables.Shared { name = "object" }
 
 pub fn objects_to_regroup() -> sql.Writable<Objects, sql.Everyone> { Objects.rows() }
+
+// ## Find spots
+
+pub type FindSpots {}
+
+FindSpots is tables.Shared {
+  name = "find_spot"
+  fixed = ["fragment_id"]
+}
+
+fn is_own_find_spot(user: User) -> sql.Where<FindSpots> {
+  "exists (select 1 from {own_fragments(user)} where fragment.id = find_spot.fragment_id)"
+}
+
+pub fn own_find_spots(user: User) -> sql.Writable<FindSpots, sql.Everyone> {
+  FindSpots.rows().restrict_to(is_own_find_spot(user))
+}
+
+// A private find spot is for its fragment's holder and the officers. Fits have no bearing on that.
+pub fn visible_find_spots(user: User) -> sql.Rows<FindSpots> {
+  spots = FindSpots.rows().read_only()
+  if user.staff is none { spots.where_any(["is_public", is_own_find_spot(user)]) } else { spots }
+}

@@ -68,5 +68,14 @@ pub Migrations is db.Schema {
             and object.latest_year <= fragment.latest_year)
         """,
     ),
+    db.step(
+      "create_find_spot",
+      """
+        create table find_spot (
+          fragment_id bigint primary key references fragment,
+          place text not null,
+          is_public boolean not null)
+        """,
+    ),
   ]
 }

@@ -10,6 +10,7 @@ import server/row_ids { Id }
 import server/verbs { Verbs }
 import ./access { Fragments, Licensed, User }
 import ./attribution { Attribution, Material, Year }
+import ./find_spots { FindSpot }
 
 const max_fragments_per_searcher = 50_000
 
@@ -28,16 +29,21 @@ data NewFragment is Json {
   description: Description = "",
   attribution: Attribution,
   edge_count: EdgeCount,
+  find_spot: FindSpot,
 }
 
-data Fragment is Json, Row {
+data Fragment is Json {
   id: Id<Fragments>,
   object_id: Int,
   holder_id: Int,
   description: Text,
   attribution: Attribution,
   edge_count: Int,
+  find_spot: FindSpot? = none,  // It's left out unless the caller may see it.
 }
+
+Fragment is Row { skip find_spot }
+Fragment is row_ids.Searchable { skip find_spot }
 
 fn record_fragment(searcher: Licensed, edit tx: Tx, new: NewFragment) -> Created<Fragment> {
   own = access.own_fragments(searcher.user)
@@ -62,11 +68,14 @@ fn record_fragment(searcher: Licensed, edit tx: Tx, new: NewFragment) -> Created
     values ({id}, {id}, {searcher.id}, {new.description}, {materials}::text[], {earliest_year},
       {latest_year}, {new.edge_count})
     """)
+  find_spots.add(edit tx, searcher.user, id, new.find_spot)
   Created(show_fragment(searcher.user, edit tx, id))
 }
 
-fn show_fragment(_: User, edit tx: Tx, id: Int) -> Fragment {
-  error.found(tx.find<Fragment>(access.fragments(), id))
+fn show_fragment(user: User, edit tx: Tx, id: Int) -> Fragment {
+  var fragment = error.found(tx.find<Fragment>(access.fragments(), id))
+  fragment.find_spot = find_spots.visible_to(edit tx, user, [id]).get(id)
+  fragment
 }
 
 // `material` and `year` find the fragments that could be of that material or from that year.
@@ -78,7 +87,7 @@ data Filter is http.Query {
 }
 
 fn list_fragments(
-  _: User,
+  user: User,
   edit tx: Tx,
   filter: Filter,
   paging: owned.Wanted<100>,
@@ -91,5 +100,8 @@ fn list_fragments(
     rows = rows.where("{year} between earliest_year and latest_year")
   }
 
-  tx.page<Fragment>(rows, "id", paging.page())
+  var page = tx.page<Fragment>(rows, "id", paging.page())
+  spots = find_spots.visible_to(edit tx, user, page.items.map(fragment => fragment.id.value))
+  for edit fragment in page.items { fragment.find_spot = spots.get(fragment.id.value) }
+  page
 }

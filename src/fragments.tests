@@ -37,6 +37,7 @@ test "a fragment that makes no sense is refused" {
     ann = scene.add_searcher("ann")
     for body in [
       scene.fragment([]),
+      scene.fragment().replace("Queenhithe", " "),
       scene.fragment(["cheese"]),
       scene.fragment(earliest_year: 1701, latest_year: 1700),
       scene.fragment(latest_year: 10_000),

@@ -12,10 +12,12 @@ import ./access { Role }
 import ./accounts
 import ./database
 import ./fragments
+import ./find_spots
 
 fn add_routes(edit router: http.Router<Text>) {
   accounts.add_routes(edit router)
   fragments.add_routes(edit router)
+  find_spots.add_routes(edit router)
   router.health("/healthz", () => true)
 }
 

@@ -41,7 +41,7 @@ pub fn add_searcher(name: Str) -> TestClient {
   searcher
 }
 
-// The body that records a fragment with four edges.
+// The body that records a fragment with four edges and a private find spot.
 pub fn fragment(
   materials: [Str] = ["stoneware"],
   earliest_year: Int = 1550,
@@ -51,7 +51,12 @@ pub fn fragment(
     .put("materials", materials)
     .put("earliest_year", earliest_year)
     .put("latest_year", latest_year)
-  json.object().object("attribution", attribution).put("edge_count", 4).finish()
+  json
+    .object()
+    .object("attribution", attribution)
+    .put("edge_count", 4)
+    .object("find_spot", json.object().put("place", "Queenhithe"))
+    .finish()
 }
 
 pub fn record(
