@@ -1,0 +1,83 @@
+// When two broken edges may be joined.
+import json { Json }
+import ./attribution { Material }
+import ./objects { Object, Piece, all_allow }
+
+pub data Edge is Json { fragment_id: Int, number: Int }
+
+// Two edges that meet, or are said to.
+pub data Joint { first: Edge, second: Edge }
+
+pub table Refusal    | message: Literal {
+  same_fragment      | "a fragment can't fit itself"
+  no_such_edge       | "a fragment has no edge with that number"
+  edge_taken         | "one of the edges already has a confirmed partner"
+  no_common_material | "the object's fragments would have no material in common"
+  no_common_date     | "the object's fragments would have no date in common"
+}
+
+spec fn Edge.is_on(self, pieces: [Piece]) -> Bool {
+  any piece in pieces {
+    piece.id == @fragment_id and 1 <= @number <= piece.edge_count
+  }
+}
+
+spec fn Edge.partners(self, joints: [Joint]) -> Int {
+  joints.count(joint => joint.first == self) + joints.count(joint => joint.second == self)
+}
+
+// Returns the object that a new joint would make. `pieces` and `confirmed` are all the fragments
+// and joints of the objects on its two sides. Those are one object if the joint closes a ring.
+pub fn join(pieces: [Piece], confirmed: [Joint], joint: Joint) -> Object fails Refusal {
+  // No edge ever gets a second partner.
+  claim every edge: Edge {
+    if succeeds and edge.partners(confirmed) <= 1 { edge.partners(confirmed + [joint]) <= 1 }
+  }
+
+  claim if succeeds {
+    result.describes(pieces)
+      and joint.first.fragment_id != joint.second.fragment_id
+      and joint.first.is_on(pieces)
+      and joint.second.is_on(pieces)
+  }
+
+  // A fit is only refused for a reason that's true.
+  claim if fails :same_fragment { joint.first.fragment_id == joint.second.fragment_id }
+  claim if fails :no_such_edge {
+    not joint.first.is_on(pieces) or not joint.second.is_on(pieces)
+  }
+
+  claim if fails :edge_taken {
+    joint.first.partners(confirmed) + joint.second.partners(confirmed) > 0
+  }
+
+  claim every material: Material, year: Int {
+    if fails :no_common_material or fails :no_common_date { not all_allow(pieces, material, year) }
+  }
+
+  if joint.first.fragment_id == joint.second.fragment_id { fail Refusal.same_fragment }
+  if not has_edge(pieces, joint.first) or not has_edge(pieces, joint.second) {
+    fail Refusal.no_such_edge
+  }
+
+  if is_taken(confirmed, joint.first) or is_taken(confirmed, joint.second) {
+    fail Refusal.edge_taken
+  }
+
+  objects.assemble(pieces) else fail mismatch(pieces)
+}
+
+fn has_edge(pieces: [Piece], edge: Edge) -> Bool {
+  pieces.any(piece => piece.id == edge.fragment_id and 1 <= edge.number <= piece.edge_count)
+}
+
+fn is_taken(confirmed: [Joint], edge: Edge) -> Bool {
+  confirmed.any(joint => joint.first == edge or joint.second == edge)
+}
+
+// Says why these pieces, which can't be of one object, can't be.
+pub fn mismatch(pieces: [Piece]) -> Refusal {
+  shares_material =
+    Material.all.any(material => pieces.all(piece => piece.attribution.materials.has(material)))
+  if shares_material { :no_common_date } else { :no_common_material }
+}
