@@ -142,3 +142,18 @@ pub fn visible_find_spots(user: User) -> sql.Rows<FindSpots> {
   spots = FindSpots.rows().read_only()
   if user.staff is none { spots.where_any(["is_public", is_own_find_spot(user)]) } else { spots }
 }
+
+// ## Fits
+
+pub type Fits {}
+
+Fits is tables.Shared {
+  name = "fit"
+  fixed = ["first_fragment_id", "first_edge", "second_fragment_id", "second_edge", "proposed_by"]
+}
+
+pub fn fits() -> sql.Rows<Fits> { Fits.rows().read_only() }
+
+pub fn own_fits(searcher: Licensed) -> sql.Writable<Fits, sql.Everyone> {
+  Fits.rows().restrict_to("proposed_by = {searcher.id}")
+}

@@ -77,5 +77,32 @@ pub Migrations is db.Schema {
           is_public boolean not null)
         """,
     ),
+    db.step(
+      "create_fit",
+      """
+        create table fit (
+          id bigserial primary key,
+          first_fragment_id bigint not null references fragment,
+          first_edge bigint not null,
+          second_fragment_id bigint not null references fragment,
+          second_edge bigint not null,
+          status text not null default 'proposed'
+            check (status in ('proposed', 'confirmed', 'rejected', 'withdrawn')),
+          proposed_by bigint not null references account,
+          proposed_at timestamptz not null default now(),
+          confirmed_by bigint references account,
+          confirmed_at timestamptz,
+          closed_by bigint references account,
+          closed_at timestamptz,
+          check (first_fragment_id < second_fragment_id));
+        create unique index fit_is_open_once
+          on fit (first_fragment_id, first_edge, second_fragment_id, second_edge)
+          where status in ('proposed', 'confirmed');
+        create index fit_by_first on fit (first_fragment_id, first_edge);
+        create index fit_by_second on fit (second_fragment_id, second_edge);
+        create index fit_by_status on fit (status, id);
+        create index fit_by_proposer on fit (proposed_by)
+        """,
+    ),
   ]
 }

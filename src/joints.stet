@@ -3,10 +3,20 @@ import json { Json }
 import ./attribution { Material }
 import ./objects { Object, Piece, all_allow }
 
-pub data Edge is Json { fragment_id: Int, number: Int }
+pub data Edge { fragment_id: Int, number: Int }
+pub Edge is Json { number as "edge" }
 
 // Two edges that meet, or are said to.
-pub data Joint { first: Edge, second: Edge }
+pub data Joint is Json { first: Edge, second: Edge }
+
+// A joint is the same either way round, and this is the way that it's stored.
+pub fn Joint.with_lower_fragment_first(self) -> Joint {
+  if @first.fragment_id <= @second.fragment_id {
+    self
+  } else {
+    Joint { first: @second, second: @first }
+  }
+}
 
 pub table Refusal    | message: Literal {
   same_fragment      | "a fragment can't fit itself"

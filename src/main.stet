@@ -13,11 +13,13 @@ import ./accounts
 import ./database
 import ./fragments
 import ./find_spots
+import ./fits
 
 fn add_routes(edit router: http.Router<Text>) {
   accounts.add_routes(edit router)
   fragments.add_routes(edit router)
   find_spots.add_routes(edit router)
+  fits.add_routes(edit router)
   router.health("/healthz", () => true)
 }
 

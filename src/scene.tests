@@ -7,6 +7,7 @@ import server/scenarios { Reply, TestClient, as_user }
 import server/test_db
 import ./database
 import ./main
+import ./samples
 
 const admin_token: Str = "the admin's token for tests"
 
@@ -71,4 +72,9 @@ pub fn record(
 // The ids on one page of a list.
 pub fn ids(page: Reply) -> List<Int> {
   List.filled_by(page.int_at("items.size"), at => page.int_at("items.{at}.id"))
+}
+
+// Each side is a fragment's id and an edge's number.
+pub fn propose(searcher: TestClient, first: (Int, Int), second: (Int, Int)) -> Reply {
+  searcher.post("/fits", json.encode(samples.joint(first, second)))
 }

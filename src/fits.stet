@@ -1,0 +1,81 @@
+// The routes for fits, which searchers propose and finds officers decide.
+import error
+import json { Json }
+import sql { Row }
+import server/db { Page, Tx }
+import server/http { Created }
+import server/owned
+import server/row
+import server/verbs { Verbs }
+import ./access { Licensed, User }
+import ./fit_status { Status }
+import ./joints { Edge, Joint }
+import ./register { JointRow }
+
+const max_fits_per_searcher = 100_000
+
+pub fn add_routes(edit router: http.Router<Text>) {
+  router.change("POST /fits", propose)
+  router.read("GET /fits", list_fits)
+  router.query("GET /fits/:id", show_fit)
+}
+
+data FitRow is Row { id: Int, sides: JointRow, status: Status, history: History }
+data Fit is Json { id: Int, first: Edge, second: Edge, status: Status, history: History }
+
+// A fit is closed when it's rejected or withdrawn.
+data History is Json, Row {
+  proposed_by: Int,
+  proposed_at: Moment,
+  confirmed_by: Int?,
+  confirmed_at: Moment?,
+  closed_by: Int?,
+  closed_at: Moment?,
+}
+
+fn FitRow.shown(self) -> Fit {
+  Joint { first, second } = @sides.joint()
+  Fit { id: @id, first, second, status: @status, history: @history }
+}
+
+fn propose(searcher: Licensed, edit tx: Tx, joint: Joint) -> Created<Fit> {
+  Joint { first, second } = joint.with_lower_fragment_first()
+  held = tx.all<Int>("""
+    select id from {access.own_fragments(searcher.user)}
+    where id in ({first.fragment_id}, {second.fragment_id})
+    """)
+  if held.is_empty() {
+    fail error.forbidden("you have to hold one of the fragments", code: "not_a_holder")
+  }
+
+  own = access.own_fits(searcher)
+  if row.required(tx.one<Int>("select count(*) from {own}")) >= max_fits_per_searcher {
+    fail error.conflict("you have proposed as many fits as one searcher may", code: "over_quota")
+  }
+
+  register.check_join(edit tx, joint)
+  added = tx.execute_one<FitRow>("""
+    insert into {own} (first_fragment_id, first_edge, second_fragment_id, second_edge, proposed_by)
+    values ({first.fragment_id}, {first.number}, {second.fragment_id}, {second.number}, {searcher.id})
+    on conflict do nothing returning *
+    """)
+    else fail error.conflict("that fit is already proposed", code: "already_proposed")
+  Created(added.shown())
+}
+
+fn show_fit(_: User, edit tx: Tx, id: Int) -> Fit {
+  error.found(tx.find<FitRow>(access.fits(), id)).shown()
+}
+
+data Filter is http.Query { status: Status? = none, fragment_id: Int? = none }
+
+fn list_fits(_: User, filter: Filter, paging: owned.Wanted<100>) -> Page<Fit> {
+  var rows = access.fits()
+  if filter.status is some(status) { rows = rows.where("status = {status}") }
+  if filter.fragment_id is some(id) {
+    rows = rows.where_any(["first_fragment_id = {id}", "second_fragment_id = {id}"])
+  }
+
+  page = db.page<FitRow>(rows, "id", paging.page())
+  Page { items: page.items.map(fit => fit.shown()), next: page.next }
+}
