@@ -7,6 +7,9 @@ limits src/main.stet
 
   // One file says which rows a statement can reach. Plain SQL can reach any.
   only src/access may use server/tables
+  only src/register may use src/access.fragments_to_regroup
+  only src/register, src/fragments may use src/access.objects_to_regroup
+  only src/fits may use src/access.fits_to_decide
   nobody may use db.unchecked
 
   // Fits and objects can't reveal a find spot, since their code can't read one.

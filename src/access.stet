@@ -118,6 +118,8 @@ pub fn own_fragments(user: User) -> sql.Writable<Fragments, sql.Everyone> {
 pub type Objects {}
 Objects is tables.Shared { name = "object" }
 
+// package.stet says which modules may call these two.
+pub fn fragments_to_regroup() -> sql.Writable<Fragments, sql.Everyone> { Fragments.rows() }
 pub fn objects_to_regroup() -> sql.Writable<Objects, sql.Everyone> { Objects.rows() }
 
 // ## Find spots
@@ -157,3 +159,6 @@ pub fn fits() -> sql.Rows<Fits> { Fits.rows().read_only() }
 pub fn own_fits(searcher: Licensed) -> sql.Writable<Fits, sql.Everyone> {
   Fits.rows().restrict_to("proposed_by = {searcher.id}")
 }
+
+// Which decisions a caller may make depends on the fit, so fit_status.judge says that.
+pub fn fits_to_decide() -> sql.Writable<Fits, sql.Everyone> { Fits.rows() }

@@ -104,5 +104,35 @@ pub Migrations is db.Schema {
         create index fit_by_proposer on fit (proposed_by)
         """,
     ),
+    db.step(
+      "one_partner_on_each_side",
+      """
+        create unique index first_edge_has_one_partner
+          on fit (first_fragment_id, first_edge) where status = 'confirmed';
+        create unique index second_edge_has_one_partner
+          on fit (second_fragment_id, second_edge) where status = 'confirmed'
+        """,
+    ),
+    // The indexes above miss an edge that's the first of one fit and the second of another.
+    db_rules.always(
+      "one_partner_across_sides",
+      "fit",
+      """
+        status <> 'confirmed' or not exists (
+          select 1 from fit other
+          where other.second_fragment_id = fit.first_fragment_id
+            and other.second_edge = fit.first_edge
+            and other.status = 'confirmed')
+        """,
+    ),
+    db_rules.always(
+      "confirmed_fit_is_in_one_object",
+      "fit",
+      """
+        status <> 'confirmed'
+          or (select object_id from fragment where fragment.id = fit.first_fragment_id)
+            = (select object_id from fragment where fragment.id = fit.second_fragment_id)
+        """,
+    ),
   ]
 }

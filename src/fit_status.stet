@@ -1,7 +1,31 @@
-// The stages of a fit.
+// The stages of a fit, and who may move it from one to another.
 import json { Json }
 import sql { Row }
 
 pub type Status = proposed | confirmed | rejected | withdrawn
 pub Status is Json
 pub Status is Row
+
+// What the caller is to a fit.
+pub type Party = officer | proposer | other
+pub type Verdict = allowed | wrong_party | wrong_status
+
+table may_move(from: Status, to: Status) -> Bool {
+  :proposed | :confirmed or :rejected => true
+  _         | _                       => false
+}
+
+pub fn judge(party: Party, from: Status, to: Status) -> Verdict {
+  // Only an officer makes a join or undoes one.
+  claim if result == :allowed and (from == :confirmed or to == :confirmed) { party == :officer }
+
+  // A fit is confirmed at most once, and never after it has been closed.
+  claim if to == :confirmed {
+    (result == :allowed) == (party == :officer and from == :proposed)
+  }
+
+  claim if from is :rejected | :withdrawn or party == :other { result != :allowed }
+
+  if not may_move(from, to) { return :wrong_status }
+  if party == :officer { :allowed } else { :wrong_party }
+}

@@ -8,7 +8,7 @@ import server/owned
 import server/row
 import server/verbs { Verbs }
 import ./access { Licensed, User }
-import ./fit_status { Status }
+import ./fit_status { Party, Status }
 import ./joints { Edge, Joint }
 import ./register { JointRow }
 
@@ -18,6 +18,8 @@ pub fn add_routes(edit router: http.Router<Text>) {
   router.change("POST /fits", propose)
   router.read("GET /fits", list_fits)
   router.query("GET /fits/:id", show_fit)
+  router.change("POST /fits/:id/confirm", confirm)
+  router.change("POST /fits/:id/reject", reject)
 }
 
 data FitRow is Row { id: Int, sides: JointRow, status: Status, history: History }
@@ -61,6 +63,46 @@ fn propose(searcher: Licensed, edit tx: Tx, joint: Joint) -> Created<Fit> {
     """)
     else fail error.conflict("that fit is already proposed", code: "already_proposed")
   Created(added.shown())
+}
+
+fn confirm(user: User, edit tx: Tx, id: Int) -> Fit {
+  fit = find_to_decide(edit tx, user, id, :confirmed)
+  register.join(edit tx, fit.sides.joint())
+  row.required(tx.execute_one<FitRow>("""
+    update {access.fits_to_decide()}
+    set status = 'confirmed', confirmed_by = {access.account_id(user.caller)}, confirmed_at = now()
+    where id = {id} returning *
+    """))
+    .shown()
+}
+
+fn reject(user: User, edit tx: Tx, id: Int) -> Fit { close(edit tx, user, id, :rejected) }
+
+fn close(edit tx: Tx, user: User, id: Int, status: Status) -> Fit {
+  _ = find_to_decide(edit tx, user, id, status)
+  row.required(tx.execute_one<FitRow>("""
+    update {access.fits_to_decide()}
+    set status = {status}, closed_by = {access.account_id(user.caller)}, closed_at = now()
+    where id = {id} returning *
+    """))
+    .shown()
+}
+
+// Returns the fit if the user may give it this status, and otherwise fails.
+fn find_to_decide(edit tx: Tx, user: User, id: Int, status: Status) -> FitRow {
+  fit = error.found(tx.find<FitRow>(access.fits(), id))
+  match fit_status.judge(fit.party(user), fit.status, status) {
+    :allowed => fit
+    :wrong_party =>
+      fail error.forbidden("that's for a finds officer to decide", code: "not_an_officer")
+    :wrong_status =>
+      fail error.conflict("a {fit.status} fit can't be {status}", code: "wrong_status")
+  }
+}
+
+fn FitRow.party(self, user: User) -> Party {
+  if user.staff is not none { return :officer }
+  if @history.proposed_by == access.account_id(user.caller) { :proposer } else { :other }
 }
 
 fn show_fit(_: User, edit tx: Tx, id: Int) -> Fit {

@@ -1,4 +1,5 @@
 import keys
+import tasks
 import server/scenarios
 import ./scene { officer, with_server }
 
@@ -53,5 +54,81 @@ test "a fit that can't be right is refused when it's proposed" {
     }
 
     expect scene.ids(ann.get("/fits")) == [1]
+  })
+}
+
+test "confirmed fits gather fragments into one object, and their holders stay the same" {
+  with_server(() => {
+    (ann, bo) = (scene.add_searcher("ann"), scene.add_searcher("bo"))
+    for searcher in [ann, bo, ann, bo] { _ = scene.record(searcher) }
+    _ = scene.join(ann, (1, 1), (2, 1))
+    _ = scene.join(bo, (4, 1), (3, 1))
+    expect scene.object_ids() == [1, 1, 3, 3]
+
+    fit = scene.join(bo, (4, 2), (2, 2))
+    expect scene.object_ids() == [1, 1, 1, 1]
+    expect scene.ids(ann.get("/fragments?object_id=1"), "holder_id") == [2, 3, 2, 3]
+    expect ann.get("/fits/{fit}").int_at("history.confirmed_by") == 1
+  })
+}
+
+test "only an officer decides a fit, and only once" {
+  with_server(() => {
+    ann = scene.add_searcher("ann")
+    (rim, base) = (scene.record(ann), scene.record(ann))
+    _ = scene.propose(ann, (rim, 1), (base, 1))
+    expect ["confirm", "reject"].all(action => ann.post("/fits/1/{action}", "").status() == 403)
+    expect officer().post("/fits/1/reject", "").text_at("status") == "rejected"
+    expect scene.confirm(1).text_at("code") == "wrong_status"
+    expect scene.object_ids() == [1, 2]
+
+    expect scene.join(ann, (rim, 1), (base, 1)) == 2
+    expect scene.confirm(2).text_at("code") == "wrong_status"
+    expect officer().post("/fits/2/reject", "").text_at("code") == "wrong_status"
+  })
+}
+
+test "a fit is judged again when it's confirmed, against the whole of both objects" {
+  with_server(() => {
+    ann = scene.add_searcher("ann")
+    middle = scene.record(ann, ["stoneware", "earthenware"], 1500, 1800)
+    early = scene.record(ann, ["stoneware"], 1500, 1600)
+    late = scene.record(ann, ["stoneware"], 1700, 1800)
+    soft = scene.record(ann, ["earthenware"], 1500, 1800)
+    waiting = [
+      (scene.propose(ann, (middle, 1), (early, 2)), "edge_taken"),
+      (scene.propose(ann, (middle, 2), (late, 1)), "no_common_date"),
+      (scene.propose(ann, (middle, 3), (soft, 1)), "no_common_material"),
+    ]
+
+    _ = scene.join(ann, (middle, 1), (early, 1))
+    for (fit, code) in waiting {
+      expect scene.confirm(fit.int_at("id")).text_at("code") == code
+    }
+
+    expect scene.ids(ann.get("/fits?status=proposed")) == [1, 2, 3]
+    expect scene.object_ids() == [1, 1, 3, 4]
+  })
+}
+
+test "when rival fits for an edge are confirmed at once, only one succeeds" {
+  with_server(() => {
+    ann = scene.add_searcher("ann")
+    for _ in 0..4 { _ = scene.record(ann) }
+    rivals = [1, 3, 4].map(other => scene.propose(ann, (2, 1), (other, 1)).int_at("id"))
+    expect tasks.map_index(3, at => scene.confirm(rivals[at]).status()).sorted() == [200, 409, 409]
+  })
+}
+
+test "when clashing dates are joined to an object's two ends at once, only one is accepted" {
+  with_server(() => {
+    ann = scene.add_searcher("ann")
+    for (earliest, latest) in [(1500, 1800), (1500, 1800), (1500, 1600), (1700, 1800)] {
+      _ = scene.record(ann, ["stoneware"], earliest, latest)
+    }
+
+    _ = scene.join(ann, (1, 1), (2, 1))
+    rivals = [1, 2].map(end => scene.propose(ann, (end, 2), (end + 2, 1)).int_at("id"))
+    expect tasks.map_index(2, at => scene.confirm(rivals[at]).status()).sorted() == [200, 409]
   })
 }

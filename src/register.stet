@@ -3,8 +3,9 @@ import error
 import sql { Row }
 import server/db { Tx }
 import ./access
+import ./attribution { Attribution }
 import ./joints { Edge, Joint }
-import ./objects { Piece }
+import ./objects { Object, Piece }
 
 // A joint, as the columns of a fit have it.
 pub data JointRow is Row {
@@ -41,12 +42,42 @@ fn load_objects_of(edit tx: Tx, fragment_ids: [Int]) -> Contents {
   Contents { object_ids, pieces, confirmed: confirmed.map(row => row.joint()) }
 }
 
-// Fails as confirming the joint would now, and changes nothing.
-pub fn check_join(edit tx: Tx, joint: Joint) {
-  sides = load_objects_of(edit tx, [joint.first.fragment_id, joint.second.fragment_id])
-  _ = joints.join(sides.pieces, sides.confirmed, joint) catch refusal { fail refused(refusal) }
+fn save_object(edit tx: Tx, object: Object, pieces: [Piece]) {
+  Attribution { materials, earliest_year, latest_year } = object.attribution
+  tx.execute("""
+    insert into {access.objects_to_regroup()}
+      (id, materials, earliest_year, latest_year, fragment_count, holder_ids)
+    values ({object.id}, {materials}::text[], {earliest_year}, {latest_year},
+      {object.fragment_count}, {object.holder_ids}::bigint[])
+    on conflict (id) do update set materials = excluded.materials,
+      earliest_year = excluded.earliest_year, latest_year = excluded.latest_year,
+      fragment_count = excluded.fragment_count, holder_ids = excluded.holder_ids
+    """)
+  tx.execute("""
+    update {access.fragments_to_regroup()} set object_id = {object.id}
+    where id = any({pieces.map(piece => piece.id)}) and object_id <> {object.id}
+    """)
 }
 
 fn refused(refusal: joints.Refusal) -> error.Error {
   error.conflict("{refusal.message}", code: "{refusal}")
+}
+
+// Returns the objects on the joint's two sides, and the one that they'd make.
+fn plan_join(edit tx: Tx, joint: Joint) -> (Contents, Object) {
+  sides = load_objects_of(edit tx, [joint.first.fragment_id, joint.second.fragment_id])
+  joined = joints.join(sides.pieces, sides.confirmed, joint) catch refusal { fail refused(refusal) }
+  (sides, joined)
+}
+
+// Fails as confirming the joint would now, and changes nothing.
+pub fn check_join(edit tx: Tx, joint: Joint) { _ = plan_join(edit tx, joint) }
+
+// Call this before the fit is marked as confirmed, or it will find that its own edges are taken.
+pub fn join(edit tx: Tx, joint: Joint) {
+  (sides, joined) = plan_join(edit tx, joint)
+  save_object(edit tx, joined, sides.pieces)
+  tx.execute("""
+    delete from {access.objects_to_regroup()} where id = any({sides.object_ids}) and id <> {joined.id}
+    """)
 }

@@ -70,11 +70,21 @@ pub fn record(
 }
 
 // The ids on one page of a list.
-pub fn ids(page: Reply) -> List<Int> {
-  List.filled_by(page.int_at("items.size"), at => page.int_at("items.{at}.id"))
+pub fn ids(page: Reply, field: Str = "id") -> List<Int> {
+  List.filled_by(page.int_at("items.size"), at => page.int_at("items.{at}.{field}"))
 }
 
 // Each side is a fragment's id and an edge's number.
 pub fn propose(searcher: TestClient, first: (Int, Int), second: (Int, Int)) -> Reply {
   searcher.post("/fits", json.encode(samples.joint(first, second)))
 }
+
+pub fn confirm(fit_id: Int) -> Reply { officer().post("/fits/{fit_id}/confirm", "") }
+
+// Proposes a fit and has it confirmed. Returns its id.
+pub fn join(searcher: TestClient, first: (Int, Int), second: (Int, Int)) -> Int {
+  confirm(propose(searcher, first, second).int_at("id")).int_at("id")
+}
+
+// The object that each fragment is in, in the order that they were recorded.
+pub fn object_ids() -> List<Int> { ids(officer().get("/fragments"), "object_id") }
