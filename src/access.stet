@@ -118,6 +118,8 @@ pub fn own_fragments(user: User) -> sql.Writable<Fragments, sql.Everyone> {
 pub type Objects {}
 Objects is tables.Shared { name = "object" }
 
+pub fn objects() -> sql.Rows<Objects> { Objects.rows().read_only() }
+
 // package.stet says which modules may call these two.
 pub fn fragments_to_regroup() -> sql.Writable<Fragments, sql.Everyone> { Fragments.rows() }
 pub fn objects_to_regroup() -> sql.Writable<Objects, sql.Everyone> { Objects.rows() }

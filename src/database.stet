@@ -134,5 +134,9 @@ pub Migrations is db.Schema {
             = (select object_id from fragment where fragment.id = fit.second_fragment_id)
         """,
     ),
+    db.step(
+      "index_shared_objects",
+      "create index object_by_sharing on object ((cardinality(holder_ids) > 1), id)",
+    ),
   ]
 }

@@ -14,12 +14,14 @@ import ./database
 import ./fragments
 import ./find_spots
 import ./fits
+import ./catalogue
 
 fn add_routes(edit router: http.Router<Text>) {
   accounts.add_routes(edit router)
   fragments.add_routes(edit router)
   find_spots.add_routes(edit router)
   fits.add_routes(edit router)
+  catalogue.add_routes(edit router)
   router.health("/healthz", () => true)
 }
 
