@@ -11,8 +11,9 @@ pub type Party = officer | proposer | other
 pub type Verdict = allowed | wrong_party | wrong_status
 
 table may_move(from: Status, to: Status) -> Bool {
-  :proposed | :confirmed or :rejected => true
-  _         | _                       => false
+  :proposed               | :confirmed or :rejected => true
+  :proposed or :confirmed | :withdrawn              => true
+  _                       | _                       => false
 }
 
 pub fn judge(party: Party, from: Status, to: Status) -> Verdict {
@@ -26,6 +27,10 @@ pub fn judge(party: Party, from: Status, to: Status) -> Verdict {
 
   claim if from is :rejected | :withdrawn or party == :other { result != :allowed }
 
+  // A disproved fit can always be withdrawn.
+  claim if party == :officer and from == :confirmed and to == :withdrawn { result == :allowed }
+
   if not may_move(from, to) { return :wrong_status }
-  if party == :officer { :allowed } else { :wrong_party }
+  takes_back_own_proposal = party == :proposer and from == :proposed and to == :withdrawn
+  if party == :officer or takes_back_own_proposal { :allowed } else { :wrong_party }
 }

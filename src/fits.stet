@@ -20,6 +20,7 @@ pub fn add_routes(edit router: http.Router<Text>) {
   router.query("GET /fits/:id", show_fit)
   router.change("POST /fits/:id/confirm", confirm)
   router.change("POST /fits/:id/reject", reject)
+  router.change("POST /fits/:id/withdraw", withdraw)
 }
 
 data FitRow is Row { id: Int, sides: JointRow, status: Status, history: History }
@@ -67,25 +68,28 @@ fn propose(searcher: Licensed, edit tx: Tx, joint: Joint) -> Created<Fit> {
 
 fn confirm(user: User, edit tx: Tx, id: Int) -> Fit {
   fit = find_to_decide(edit tx, user, id, :confirmed)
-  register.join(edit tx, fit.sides.joint())
-  row.required(tx.execute_one<FitRow>("""
+  register.join(edit tx, user, fit.sides.joint())
+  confirmed = row.required(tx.execute_one<FitRow>("""
     update {access.fits_to_decide()}
     set status = 'confirmed', confirmed_by = {access.account_id(user.caller)}, confirmed_at = now()
     where id = {id} returning *
     """))
-    .shown()
+  confirmed.shown()
 }
 
 fn reject(user: User, edit tx: Tx, id: Int) -> Fit { close(edit tx, user, id, :rejected) }
 
+fn withdraw(user: User, edit tx: Tx, id: Int) -> Fit { close(edit tx, user, id, :withdrawn) }
+
 fn close(edit tx: Tx, user: User, id: Int, status: Status) -> Fit {
-  _ = find_to_decide(edit tx, user, id, status)
-  row.required(tx.execute_one<FitRow>("""
+  fit = find_to_decide(edit tx, user, id, status)
+  closed = row.required(tx.execute_one<FitRow>("""
     update {access.fits_to_decide()}
     set status = {status}, closed_by = {access.account_id(user.caller)}, closed_at = now()
     where id = {id} returning *
     """))
-    .shown()
+  if fit.status == :confirmed { register.separate(edit tx, user, fit.sides.joint()) }
+  closed.shown()
 }
 
 // Returns the fit if the user may give it this status, and otherwise fails.

@@ -132,3 +132,57 @@ test "when clashing dates are joined to an object's two ends at once, only one i
     expect tasks.map_index(2, at => scene.confirm(rivals[at]).status()).sorted() == [200, 409]
   })
 }
+
+test "withdrawing a fit puts the objects back as they were, and frees its edges" {
+  with_server(() => {
+    (ann, bo) = (scene.add_searcher("ann"), scene.add_searcher("bo"))
+    _ = scene.record(ann, ["stoneware"], 1500, 1650)
+    for _ in 0..2 {
+      _ = scene.record(bo, ["earthenware", "stoneware"], 1600, 1800)
+    }
+
+    _ = scene.join(bo, (2, 2), (3, 1))
+    apart = ann.get("/objects").body
+
+    rival = scene.propose(ann, (1, 1), (3, 2)).int_at("id")
+    fit = scene.join(ann, (1, 1), (2, 1))
+    expect scene.withdraw(ann, fit).status() == 403
+    expect scene.withdraw(officer(), fit).text_at("status") == "withdrawn"
+    expect ann.get("/objects").body == apart and scene.object_ids() == [1, 2, 2]
+    expect scene.withdraw(officer(), fit).text_at("code") == "wrong_status"
+    expect scene.confirm(rival).status() == 200
+  })
+}
+
+test "a ring of fragments stays one object until a second fit is withdrawn" {
+  with_server(() => {
+    ann = scene.add_searcher("ann")
+    for _ in 0..3 { _ = scene.record(ann) }
+    for id in 1..=3 { _ = scene.join(ann, (id, 1), (id % 3 + 1, 2)) }
+    expect scene.withdraw(officer(), 1).status() == 200 and scene.object_ids() == [1, 1, 1]
+    expect scene.withdraw(officer(), 2).status() == 200 and scene.object_ids() == [1, 2, 1]
+  })
+}
+
+test "a searcher may withdraw their own proposal, but not another's" {
+  with_server(() => {
+    (ann, bo) = (scene.add_searcher("ann"), scene.add_searcher("bo"))
+    fit = scene.propose(ann, (scene.record(ann), 1), (scene.record(bo), 1)).int_at("id")
+    expect scene.withdraw(bo, fit).status() == 403
+    expect scene.withdraw(ann, fit).int_at("history.closed_by") == 2
+    expect scene.confirm(fit).text_at("code") == "wrong_status"
+  })
+}
+
+test "two withdrawals and a join on one object at once all take effect" {
+  with_server(() => {
+    ann = scene.add_searcher("ann")
+    for _ in 0..4 { _ = scene.record(ann) }
+    for id in 1..=3 { _ = scene.join(ann, (id, 1), (id % 3 + 1, 2)) }
+    _ = scene.propose(ann, (2, 3), (4, 1))
+    paths = ["/fits/1/withdraw", "/fits/2/withdraw", "/fits/4/confirm"]
+    expect tasks.map_index(3, at => officer().post(paths[at], "").status()) == [200, 200, 200]
+    expect scene.object_ids() == [1, 2, 1, 2]
+    expect scene.ids(ann.get("/objects"), "fragment_count") == [2, 2]
+  })
+}

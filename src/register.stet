@@ -2,10 +2,11 @@
 import error
 import sql { Row }
 import server/db { Tx }
-import ./access
+import ./access { User }
 import ./attribution { Attribution }
 import ./joints { Edge, Joint }
 import ./objects { Object, Piece }
+import ./splitting
 
 // A joint, as the columns of a fit have it.
 pub data JointRow is Row {
@@ -74,10 +75,23 @@ fn plan_join(edit tx: Tx, joint: Joint) -> (Contents, Object) {
 pub fn check_join(edit tx: Tx, joint: Joint) { _ = plan_join(edit tx, joint) }
 
 // Call this before the fit is marked as confirmed, or it will find that its own edges are taken.
-pub fn join(edit tx: Tx, joint: Joint) {
+pub fn join(edit tx: Tx, officer: User, joint: Joint) {
+  proved require officer.staff is not none
+
   (sides, joined) = plan_join(edit tx, joint)
   save_object(edit tx, joined, sides.pieces)
   tx.execute("""
     delete from {access.objects_to_regroup()} where id = any({sides.object_ids}) and id <> {joined.id}
     """)
+}
+
+// Call this after the fit has stopped being confirmed.
+pub fn separate(edit tx: Tx, officer: User, joint: Joint) {
+  proved require officer.staff is not none
+
+  whole = load_objects_of(edit tx, [joint.first.fragment_id])
+  for part in splitting.split(whole.pieces, whole.confirmed) {
+    object = objects.assemble(part) else panic("a part allows all that its whole object did")
+    save_object(edit tx, object, part)
+  }
 }

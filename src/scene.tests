@@ -88,3 +88,7 @@ pub fn join(searcher: TestClient, first: (Int, Int), second: (Int, Int)) -> Int 
 
 // The object that each fragment is in, in the order that they were recorded.
 pub fn object_ids() -> List<Int> { ids(officer().get("/fragments"), "object_id") }
+
+pub fn withdraw(client: TestClient, fit_id: Int) -> Reply {
+  client.post("/fits/{fit_id}/withdraw", "")
+}
