@@ -115,6 +115,10 @@ pub fn own_fragments(user: User) -> sql.Writable<Fragments, sql.Everyone> {
   Fragments.rows().restrict_to("holder_id = {account_id(user.caller)}")
 }
 
+pub fn fragments_to_correct(user: User) -> sql.Writable<Fragments, sql.Everyone> {
+  if user.staff is none { own_fragments(user) } else { Fragments.rows() }
+}
+
 pub type Objects {}
 Objects is tables.Shared { name = "object" }
 

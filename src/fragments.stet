@@ -1,4 +1,4 @@
-// The routes that record fragments and show them.
+// The routes that record fragments, correct them and show them.
 import error
 import json { Json }
 import sql { Row }
@@ -11,6 +11,7 @@ import server/verbs { Verbs }
 import ./access { Fragments, Licensed, User }
 import ./attribution { Attribution, Material, Year }
 import ./find_spots { FindSpot }
+import ./register
 
 const max_fragments_per_searcher = 50_000
 
@@ -18,6 +19,7 @@ pub fn add_routes(edit router: http.Router<Text>) {
   router.change("POST /fragments", record_fragment)
   router.query("GET /fragments", list_fragments)
   router.query("GET /fragments/:id", show_fragment)
+  router.change("PATCH /fragments/:id", correct_fragment)
 }
 
 type Description = Text where it.char_count() <= 2000, "must be at most 2,000 characters"
@@ -70,6 +72,17 @@ fn record_fragment(searcher: Licensed, edit tx: Tx, new: NewFragment) -> Created
     """)
   find_spots.add(edit tx, searcher.user, id, new.find_spot)
   Created(show_fragment(searcher.user, edit tx, id))
+}
+
+data Details is Json, Row { description: Description, attribution: Attribution }
+data Correctable is Row { id: Int, details: Details }
+
+fn correct_fragment(user: User, edit tx: Tx, id: Int, patch: http.Patch<Details>) -> Fragment {
+  rows = access.fragments_to_correct(user)
+  before = error.found(tx.find<Correctable>(rows, id))
+  tx.save(rows, before, Correctable { id, details: patch.applied_to(before.details) })
+  register.reassess(edit tx, id)
+  show_fragment(user, edit tx, id)
 }
 
 fn show_fragment(user: User, edit tx: Tx, id: Int) -> Fragment {

@@ -75,3 +75,24 @@ test "a retry doesn't record a fragment twice, even if a reply is lost" {
     expect scene.ids(ann.get("/fragments")).size == 1
   })
 }
+
+test "a correction redates the object, unless its fragments would have nothing in common" {
+  with_server(() => {
+    (ann, bo) = (scene.add_searcher("ann"), scene.add_searcher("bo"))
+    rim = scene.record(ann, ["stoneware"], 1500, 1650)
+    _ = scene.join(ann, (rim, 1), (scene.record(bo, ["stoneware"], 1600, 1800), 1))
+    expect bo.patch("/fragments/1", `{"description":"mine"}`).status() == 404
+    expect officer().patch("/fragments/1", `{"description":"rim"}`).text_at("description") == "rim"
+    expect ann.patch("/fragments/1", `{"attribution":{"latest_year":1700}}`).status() == 200
+    expect ann.get("/objects/1").int_at("attribution.latest_year") == 1700
+
+    before = ann.get("/fragments/1").body
+    expect ann.patch("/fragments/1", `{"attribution":{"latest_year":1599}}`).text_at("code")
+      == "no_common_date"
+    expect ann.patch("/fragments/1", `{"attribution":{"materials":["jet"]}}`).text_at("code")
+      == "no_common_material"
+    expect ann.patch("/fragments/1", `{"attribution":{"latest_year":1499}}`).status() == 400
+    expect ann.patch("/fragments/1", `{"holder_id":3}`).status() == 400
+    expect ann.get("/fragments/1").body == before
+  })
+}

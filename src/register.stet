@@ -95,3 +95,11 @@ pub fn separate(edit tx: Tx, officer: User, joint: Joint) {
     save_object(edit tx, object, part)
   }
 }
+
+// Call this after a fragment's attribution has changed. It fails if the object's fragments no
+// longer have a material and a year in common.
+pub fn reassess(edit tx: Tx, fragment_id: Int) {
+  pieces = load_objects_of(edit tx, [fragment_id]).pieces
+  object = objects.assemble(pieces) else fail refused(joints.mismatch(pieces))
+  save_object(edit tx, object, pieces)
+}
