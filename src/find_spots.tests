@@ -1,5 +1,6 @@
 import keys
 import server/scenarios
+import server/two_worlds
 import ./scene { officer, with_server }
 
 with scenarios
@@ -31,5 +32,26 @@ test "a searcher can hide a find spot after their licence has ended" {
     _ = scene.set_licence(2, "2020-01-01")
     expect ann.put("/fragments/1/find_spot", `{"place":"Bankside"}`).status() == 204
     expect not bo.get("/fragments/1").contains("Bankside")
+  })
+}
+
+test "someone who holds a joined piece can tell nothing about a private find spot" {
+  set_time_limit(5m)
+  two_worlds.run(with_server, worlds => {
+    (ann, bo) = (scene.add_searcher("ann"), scene.add_searcher("bo"))
+    rim = worlds
+      .secretly_either(
+        owner: ann,
+        outsiders: [bo],
+        () => ann.post("/fragments", scene.fragment()),
+        () => ann.post("/fragments", scene.fragment().replace("Queenhithe", "Wapping Old Stairs")),
+      )
+      .int_at("id")
+    base = scene.record(bo)
+    _ = bo.put("/fragments/{base}/find_spot", `{"place":"Bankside","is_public":true}`)
+    _ = scene.join(bo, (base, 1), (rim, 1))
+    waiting = scene.propose(bo, (base, 2), (rim, 2)).int_at("id")
+    _ = bo.post("/fits/{waiting}/reject", "")
+    worlds.also_get(["/objects?shared=true", "/fragments?object_id={rim}"])
   })
 }
