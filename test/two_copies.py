@@ -1,0 +1,131 @@
+#!/usr/bin/env python3
+"""Runs two copies of the built server on one database, with races and large inputs."""
+import http.client
+import json
+import os
+import secrets
+import subprocess
+import time
+from concurrent.futures import ThreadPoolExecutor
+
+PORTS = [int(os.environ["PORT"]) + offset for offset in range(2)]
+OFFICER = secrets.token_hex(16)
+LARGE_OBJECT_SIZE = 1024  # a power of two
+
+
+def call(token, method, path, body=None, copy=0):
+    connection = http.client.HTTPConnection("127.0.0.1", PORTS[copy], timeout=60)
+    try:
+        headers = {"Authorization": f"Bearer {token}", "Content-Type": "application/json"}
+        connection.request(method, path, body and json.dumps(body), headers)
+        reply = connection.getresponse()
+        return reply.status, json.loads(reply.read() or "null")
+    finally:
+        connection.close()
+
+
+def succeed(*args, **options):
+    status, reply = call(*args, **options)
+    assert status < 300, (args[1:3], status, reply)
+    return reply
+
+
+def wait_until_ready(copy):
+    for _ in range(600):
+        try:
+            return succeed(OFFICER, "GET", "/me", copy=copy)
+        except ConnectionError:
+            time.sleep(0.1)
+    raise TimeoutError("the server didn't start")
+
+
+def add_searcher(name):
+    account = succeed(OFFICER, "POST", "/accounts", {"name": name, "role": "searcher"})["id"]
+    licence = {"number": "PLA-1", "expires_on": "9999-12-31"}
+    succeed(OFFICER, "PUT", f"/accounts/{account}/licence", licence)
+    return succeed(OFFICER, "POST", f"/accounts/{account}/token")["token"]
+
+
+def record(searcher, **fields):
+    fragment = {
+        "attribution": {"materials": ["stoneware"], "earliest_year": 1550, "latest_year": 1700},
+        "edge_count": 2,
+        "find_spot": {"place": "Queenhithe"},
+    }
+    return succeed(searcher, "POST", "/fragments", fragment | fields)["id"]
+
+
+def propose(searcher, one, other):
+    joint = {"first": {"fragment_id": one, "edge": 1}, "second": {"fragment_id": other, "edge": 2}}
+    return succeed(searcher, "POST", "/fits", joint)["id"]
+
+
+def only_one_rival_gets_an_edge():
+    ann, bo = add_searcher("ann"), add_searcher("bo")
+
+    def confirm(fit):
+        return call(OFFICER, "POST", f"/fits/{fit}/confirm", copy=fit % 2)[0]
+
+    for _ in range(10):
+        rim = record(ann)
+        rivals = [propose(bo, rim, record(bo)) for _ in range(8)]
+        with ThreadPoolExecutor(8) as pool:
+            statuses = sorted(pool.map(confirm, rivals))
+        assert statuses == [200] + [409] * 7, statuses
+
+    shared = succeed(ann, "GET", "/objects?shared=true")["items"]
+    assert [item["fragment_count"] for item in shared] == [2] * 10, shared
+
+
+def a_page_of_the_largest_fragments_is_listed():
+    cy = add_searcher("🏺" * 200)
+    largest = {
+        "description": "🏺" * 2000,
+        "attribution": {"materials": ["flint"], "earliest_year": -1_000_000, "latest_year": 9999},
+        "edge_count": 1000,
+        "find_spot": {"place": "🌊" * 500, "is_public": False},
+    }
+    for _ in range(100):
+        record(cy, **largest)
+
+    page = succeed(cy, "GET", f"/fragments?holder_id={succeed(cy, 'GET', '/me')['id']}")["items"]
+    assert [{field: item[field] for field in largest} for item in page] == [largest] * 100
+
+
+def a_large_ring_is_joined_and_cut_in_half():
+    di = add_searcher("di")
+    ring = [record(di) for _ in range(LARGE_OBJECT_SIZE)]
+    fits = [propose(di, ring[at - 1], ring[at]) for at in range(len(ring))]
+    half = len(ring) // 2
+
+    def size_of(object_id):
+        return succeed(di, "GET", f"/objects/{object_id}")["fragment_count"]
+
+    # Join pairs, then pairs of pairs and so on, and close the ring last.
+    for at in sorted(range(1, len(ring)), key=lambda at: at & -at) + [0]:
+        succeed(OFFICER, "POST", f"/fits/{fits[at]}/confirm", copy=at % 2)
+
+    succeed(OFFICER, "POST", f"/fits/{fits[0]}/withdraw")
+    assert size_of(ring[0]) == len(ring)
+    succeed(OFFICER, "POST", f"/fits/{fits[half]}/withdraw")
+    assert size_of(ring[0]) == size_of(ring[half]) == half
+
+
+def start(port):
+    settings = os.environ | {"PORT": str(port), "ADMIN_TOKEN": OFFICER}
+    with open(f"server-{port}.log", "w") as log:
+        return subprocess.Popen([os.environ["PROGRAM"]], env=settings, stdout=log, stderr=log)
+
+
+servers = [start(port) for port in PORTS]
+try:
+    for copy in range(len(PORTS)):
+        wait_until_ready(copy)
+    only_one_rival_gets_an_edge()
+    a_page_of_the_largest_fragments_is_listed()
+    a_large_ring_is_joined_and_cut_in_half()
+finally:
+    for server in servers:
+        server.terminate()
+    for server in servers:
+        server.wait()
