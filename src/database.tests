@@ -1,18 +1,13 @@
 import keys
 import sql
 import server/scenarios
-import server/test_db
 import ./scene { with_server }
 
 with scenarios
 with Keys, keys.KeyChecks = scene.fake_keys()
 
-// Sends a statement that goes round the server's own checks.
 fn is_refused_by(rule: Str, statement: sql.Statement) -> Bool {
-  with db.Pool = db.new_pool(), db.Db = test_db.of_scene() {
-    _ = db.execute(statement) catch e { return e.operator_message().contains(rule) }
-  }
-
+  scene.execute(statement) catch e { return e.operator_message().contains(rule) }
   false
 }
 

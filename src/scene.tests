@@ -2,6 +2,7 @@
 // are simulated, and the clock starts on 2027-03-01.
 import json
 import keys { FakeKeys }
+import sql
 import server/db { Schema }
 import server/scenarios { Reply, TestClient, as_user }
 import server/test_db
@@ -91,4 +92,9 @@ pub fn object_ids() -> List<Int> { ids(officer().get("/fragments"), "object_id")
 
 pub fn withdraw(client: TestClient, fit_id: Int) -> Reply {
   client.post("/fits/{fit_id}/withdraw", "")
+}
+
+// Sends a statement straight to the database, round the server's own checks.
+pub fn execute(statement: sql.Statement) {
+  with db.Pool = db.new_pool(), db.Db = test_db.of_scene() { _ = db.execute(statement) }
 }
