@@ -4,6 +4,8 @@
 - **Can a fragment have more than one material?** The spec says "its material", but also "no material in common". A searcher lists each material that the fragment could be, which is usually one.
 - **Who may see a private find spot?** We took it to be the fragment's holder and the finds officers. Holding another piece of the same object gives no right to it.
 - **Can a fragment change hands?** The spec has no gift or sale, so whoever records a fragment holds it for good.
+- **Who may propose a fit?** A licensed searcher who holds at least one of its two fragments. The other holder isn't asked.
+- **Who manages accounts?** Any finds officer, so officers are fully trusted: one can issue a token for any account, and act as its owner.
 - **Who may withdraw a confirmed fit?** Only a finds officer, since it took one to confirm it.
 
 ## What must always hold
@@ -14,3 +16,18 @@
 5. Nobody but me and the finds officers learns my private find spot, whatever my fragment is joined to.
 6. Only a finds officer confirms a fit, or undoes a confirmed one.
 7. The list of shared objects has every object whose pieces are held by several people, and no other.
+
+## Other rules
+- Everyone who is signed in sees all fragments, fits, objects and names. Only its searcher and the officers see a licence.
+- A find spot is free text, and is private unless `is_public` is sent as true. A description is never private.
+- A licence lasts to the end of its last day, in UTC. Without one a searcher can't record or propose, but can still read, correct their fragments, hide a find spot and withdraw a proposal. Their waiting proposals can still be confirmed.
+- An officer can't have a licence, so no account both proposes a fit and confirms it.
+- A date range includes both its years, so one year in common is enough. Years run from -1,000,000 to 9999, and those BC are negative.
+- A fragment with no confirmed fit is an object by itself. An object has the number of its first recorded fragment, so after a join the other object's number gets 404.
+- Two fragments may meet along several edges, and fits may form a ring. Withdrawing a fit splits an object only if no other fits connect its two sides.
+- A fit is judged when it's proposed, and again when it's confirmed. If it's refused then, it stays proposed, and can be confirmed once whatever was in its way is withdrawn.
+- Several proposals may compete for an edge, but the same two edges have only one open fit.
+- A rejected or withdrawn fit stays on record and is final. The same edges can be proposed again.
+- A correction is refused if it would leave the object's fragments with no material or year in common. An officer has to withdraw a fit first.
+- A fragment can't be deleted, and its number of edges can't be changed.
+- A searcher may record 50,000 fragments and propose 100,000 fits. A fragment has up to 1,000 edges. In characters, a description has up to 2,000, a find spot 500, a name 200 and a licence number 100.
