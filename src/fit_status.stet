@@ -30,6 +30,22 @@ pub fn judge(party: Party, from: Status, to: Status) -> Verdict {
   // A disproved fit can always be withdrawn.
   claim if party == :officer and from == :confirmed and to == :withdrawn { result == :allowed }
 
+  // All that a proposer may do is take back a proposal that's waiting, and they always may.
+  claim if party == :proposer {
+    (result == :allowed) == (from == :proposed and to == :withdrawn)
+  }
+
+  // An officer can always close a proposal. A fit that has been confirmed is never just rejected,
+  // and none goes back to waiting.
+  claim if party == :officer and from == :proposed and to != :proposed { result == :allowed }
+  claim if to == :proposed or (from == :confirmed and to == :rejected) { result != :allowed }
+
+  // A refusal blames the caller exactly when an officer could have done it.
+  claim if result != :allowed {
+    (result == :wrong_party)
+      == ((from == :proposed and to != :proposed) or (from == :confirmed and to == :withdrawn))
+  }
+
   if not may_move(from, to) { return :wrong_status }
   takes_back_own_proposal = party == :proposer and from == :proposed and to == :withdrawn
   if party == :officer or takes_back_own_proposal { :allowed } else { :wrong_party }

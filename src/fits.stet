@@ -94,6 +94,13 @@ fn close(edit tx: Tx, user: User, id: Int, status: Status) -> Fit {
 
 // Returns the fit if the user may give it this status, and otherwise fails.
 fn find_to_decide(edit tx: Tx, user: User, id: Int, status: Status) -> FitRow {
+  // A searcher can only withdraw a waiting proposal of their own.
+  claim if succeeds and user.staff is none {
+    status == :withdrawn
+      and result.status == :proposed
+      and user.caller.id.to_int() == result.history.proposed_by
+  }
+
   fit = error.found(tx.find<FitRow>(access.fits(), id))
   match fit_status.judge(fit.party(user), fit.status, status) {
     :allowed => fit
