@@ -26,6 +26,7 @@
 - A fragment with no confirmed fit is an object by itself. An object has the number of its first recorded fragment, so after a join the other object's number gets 404.
 - Two fragments may meet along several edges, and fits may form a ring. Withdrawing a fit splits an object only if no other fits connect its two sides.
 - A fit is judged when it's proposed, and again when it's confirmed. If it's refused then, it stays proposed, and can be confirmed once whatever was in its way is withdrawn.
+- If fragments have neither a material nor a year in common, the refusal names the material.
 - Several proposals may compete for an edge, but the same two edges have only one open fit.
 - A rejected or withdrawn fit stays on record and is final. The same edges can be proposed again.
 - A correction is refused if it would leave the object's fragments with no material or year in common. An officer has to withdraw a fit first.

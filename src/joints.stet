@@ -36,6 +36,20 @@ spec fn Edge.partners(self, joints: [Joint]) -> Int {
   joints.count(joint => joint.first == self) + joints.count(joint => joint.second == self)
 }
 
+spec fn share_a_material(pieces: [Piece]) -> Bool {
+  any material: Material {
+    every piece in pieces { piece.attribution.materials.has(material) }
+  }
+}
+
+spec fn share_a_year(pieces: [Piece]) -> Bool {
+  any year: Int {
+    every piece in pieces {
+      piece.attribution.earliest_year <= year <= piece.attribution.latest_year
+    }
+  }
+}
+
 // Returns the object that a new joint would make. `pieces` and `confirmed` are all the fragments
 // and joints of the objects on its two sides. Those are one object if the joint closes a ring.
 pub fn join(pieces: [Piece], confirmed: [Joint], joint: Joint) -> Object fails Refusal {
@@ -65,6 +79,9 @@ pub fn join(pieces: [Piece], confirmed: [Joint], joint: Joint) -> Object fails R
     if fails :no_common_material or fails :no_common_date { not all_allow(pieces, material, year) }
   }
 
+  claim if fails :no_common_material { not share_a_material(pieces) }
+  claim if fails :no_common_date { share_a_material(pieces) and not share_a_year(pieces) }
+
   if joint.first.fragment_id == joint.second.fragment_id { fail Refusal.same_fragment }
   if not has_edge(pieces, joint.first) or not has_edge(pieces, joint.second) {
     fail Refusal.no_such_edge
@@ -74,7 +91,7 @@ pub fn join(pieces: [Piece], confirmed: [Joint], joint: Joint) -> Object fails R
     fail Refusal.edge_taken
   }
 
-  objects.assemble(pieces) else fail mismatch(pieces)
+  object_of(pieces)
 }
 
 fn has_edge(pieces: [Piece], edge: Edge) -> Bool {
@@ -85,8 +102,31 @@ fn is_taken(confirmed: [Joint], edge: Edge) -> Bool {
   confirmed.any(joint => joint.first == edge or joint.second == edge)
 }
 
+// Returns the object that the pieces make, after a join or a correction.
+pub fn object_of(pieces: [Piece]) -> Object fails Refusal {
+  require not pieces.is_empty()
+
+  claim if succeeds { result.describes(pieces) }
+
+  // A refusal names what's at fault, and if both are, the material.
+  claim if not share_a_material(pieces) {
+    fails :no_common_material
+  } else if not share_a_year(pieces) {
+    fails :no_common_date
+  } else {
+    succeeds
+  }
+
+  object = objects.assemble(pieces) else fail mismatch(pieces)
+
+  // The object's own first material and year show that the pieces have some in common.
+  spec common = object.attribution
+  prove all_allow(pieces, common.materials.keys()[0], common.earliest_year)
+  object
+}
+
 // Says why these pieces, which can't be of one object, can't be.
-pub fn mismatch(pieces: [Piece]) -> Refusal {
+fn mismatch(pieces: [Piece]) -> Refusal {
   shares_material =
     Material.all.any(material => pieces.all(piece => piece.attribution.materials.has(material)))
   if shares_material { :no_common_date } else { :no_common_material }

@@ -23,4 +23,5 @@ test "a refusal says whether it's the material or the date" {
   fit = joint((1, 1), (2, 1))
   expect join([sherd(1), piece(2, [:glass], 1550, 1700)], [], fit) fails :no_common_material
   expect join([sherd(1), sherd(2, 1701, 1800)], [], fit) fails :no_common_date
+  expect join([sherd(1), piece(2, [:glass], 1701, 1800)], [], fit) fails :no_common_material
 }

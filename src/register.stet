@@ -100,6 +100,6 @@ pub fn separate(edit tx: Tx, officer: User, joint: Joint) {
 // longer have a material and a year in common.
 pub fn reassess(edit tx: Tx, fragment_id: Int) {
   pieces = load_objects_of(edit tx, [fragment_id]).pieces
-  object = objects.assemble(pieces) else fail refused(joints.mismatch(pieces))
+  object = joints.object_of(pieces) catch refusal { fail refused(refusal) }
   save_object(edit tx, object, pieces)
 }
