@@ -11,6 +11,9 @@ pub data Joint is Json { first: Edge, second: Edge }
 
 // A joint is the same either way round, and this is the way that it's stored.
 pub fn Joint.with_lower_fragment_first(self) -> Joint {
+  claim result.first.fragment_id <= result.second.fragment_id
+  claim result == self or (result.first == @second and result.second == @first)
+
   if @first.fragment_id <= @second.fragment_id {
     self
   } else {

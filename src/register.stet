@@ -44,6 +44,8 @@ fn load_objects_of(edit tx: Tx, fragment_ids: [Int]) -> Contents {
 }
 
 fn save_object(edit tx: Tx, object: Object, pieces: [Piece]) {
+  proved require object.describes(pieces)
+
   Attribution { materials, earliest_year, latest_year } = object.attribution
   tx.execute("""
     insert into {access.objects_to_regroup()}
