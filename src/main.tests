@@ -1,129 +1,136 @@
-// Compares the whole server with a slow model that's written from SPEC.md, and shares no code with
-// it.
-import json
+// Compares the whole server with the plain register in model.tests.
+import json { Json }
 import keys
-import server/scenarios { TestClient, kill, start }
+import server/scenarios { Reply, TestClient, kill, start }
+import ./model { Action, Attribution, Edges, Find, Object, Outcome, Register, officer_id }
 import ./scene { officer, with_server }
 
 with scenarios
 with Keys, keys.KeyChecks = scene.fake_keys()
 
-data Find { holder: Int, materials: List<Str>, earliest: Int, latest: Int }
+fn find(holder_id: Int, materials: List<Text>, earliest_year: Int, latest_year: Int) -> Find {
+  Find { holder_id, attribution: Attribution { materials, earliest_year, latest_year } }
+}
 
 // Most pairs of these agree, but some don't, and some only clash by way of a third.
 const finds: List<Find> = [
-  Find { holder: 0, materials: ["bone", "antler", "ivory"], earliest: 0, latest: 9 },
-  Find { holder: 0, materials: ["bone", "antler"], earliest: 2, latest: 5 },
-  Find { holder: 1, materials: ["antler", "ivory"], earliest: 5, latest: 8 },
-  Find { holder: 1, materials: ["bone", "ivory"], earliest: 1, latest: 7 },
-  Find { holder: 0, materials: ["bone", "antler", "ivory"], earliest: 6, latest: 9 },
+  find(2, ["bone", "antler", "ivory"], 0, 9),
+  find(2, ["bone", "antler"], 2, 5),
+  find(3, ["antler", "ivory"], 5, 8),
+  find(3, ["bone", "ivory"], 1, 7),
+  find(2, ["bone", "antler", "ivory"], 6, 9),
+  find(4, ["bone", "antler", "ivory"], 3, 8),
 ]
 
-type FindId = Int where 1 <= it <= 5
+// The running server, with a client for each account, and the model that it has to agree with.
+type Comparison { clients: List<TestClient>, register: Register }
+
+fn Comparison.new() -> Comparison {
+  var clients: List<TestClient> = [officer()]
+  for name in ["ann", "bo", "cy"] { clients.push(scene.add_searcher(name)) }
+  for Find { holder_id, attribution } in finds {
+    Attribution { materials, earliest_year, latest_year } = attribution
+    _ = scene.record(
+      clients[holder_id - 1],
+      materials.map(name => name[..]),
+      earliest_year,
+      latest_year,
+    )
+  }
+
+  Comparison { clients, register: Register { finds } }
+}
+
+fn send(client: TestClient, action: Action) -> Reply {
+  match action {
+    :propose(edges) => scene.propose(client, edges.one, edges.other)
+    :decide(id, decision) => client.post("/fits/{id}/{decision}", "")
+    :correct(id, attribution) =>
+      client.patch("/fragments/{id}", json.object().put("attribution", attribution).finish())
+  }
+}
+
+// Takes the action on both, which have to give the same answer.
+fn Comparison.act(edit self, caller: Int, action: Action) -> Outcome {
+  reply = send(@clients[caller - 1], action)
+  outcome = @register.apply(caller, action)
+  expect reply.status() == outcome.status
+  if outcome.status >= 400 { expect reply.text_at("code") == outcome.name }
+  outcome
+}
+
+fn items<T: Json + Owned>(page: Reply) -> List<T> { json.decode<List<T>>(page.json_at("items")) }
+
+// The order of an object's holders is no part of the rules.
+fn listed_objects(query: Str) -> List<Object> {
+  var objects = items<Object>(officer().get("/objects{query}"))
+  for edit object in objects { object.holder_ids.sort() }
+  objects
+}
+
+data ListedFit is Json { status: model.Status }
+
+fn Comparison.expect_same_state(self) {
+  objects = @register.objects()
+  expect listed_objects("") == objects
+  expect listed_objects("?shared=true") == objects.filter(object => object.holder_ids.size > 1)
+  expect listed_objects("?shared=false") == objects.filter(object => object.holder_ids.size == 1)
+  expect listed_objects("?holder_id=3") == objects.filter(object => object.holder_ids.has(3))
+
+  fragments = officer().get("/fragments")
+  expect scene.ids(fragments, "holder_id") == finds.map(one => one.holder_id)
+  expect scene.ids(fragments, "object_id")
+    == List.filled_by(finds.size, at => @register.joined_to(at + 1)[0])
+  expect items<ListedFit>(officer().get("/fits")).map(fit => fit.status)
+    == @register.fits.map(fit => fit.status)
+}
+
+type FindId = Int where 1 <= it <= 6
 type EdgeNumber = Int where 1 <= it <= 3
-data Fit { one: (FindId, EdgeNumber), other: (FindId, EdgeNumber) }
-
-fn object_of(id: Int, fits: [Fit]) -> List<Int> {
-  var ids = Set.of([id])
-  for _ in finds {
-    for fit in fits {
-      if ids.has(fit.one.0) or ids.has(fit.other.0) { ids.extend([fit.one.0, fit.other.0]) }
-    }
-  }
-
-  ids.keys().sorted()
-}
-
-fn common_materials(ids: [Int]) -> List<Str> {
-  ["bone", "antler", "ivory"].filter(
-    material => ids.all(id => finds[id - 1].materials.has(material))
-  )
-}
-
-fn common_years(ids: [Int]) -> List<Int> {
-  List
-    .filled_by(10, year => year)
-    .filter(year => ids.all(id => finds[id - 1].earliest <= year <= finds[id - 1].latest))
-}
-
-fn is_allowed(new: Fit, fits: [Fit]) -> Bool {
-  ids = object_of(new.one.0, fits + [new])
-  new.one.0 != new.other.0
-    and not fits.any(fit => [fit.one, fit.other].any(edge => edge == new.one or edge == new.other))
-    and not common_materials(ids).is_empty()
-    and not common_years(ids).is_empty()
-}
-
-fn expect_objects_of(fits: [Fit]) {
-  by_find = List.filled_by(finds.size, at => object_of(at + 1, fits))
-  expect scene.object_ids() == by_find.map(ids => ids[0])
-
-  expected = Set.of(by_find).keys()
-  listed = officer().get("/objects")
-  expect scene.ids(listed) == expected.map(ids => ids[0])
-  for at, ids in expected {
-    expect listed.int_at("items.{at}.fragment_count") == ids.size
-    expect listed.json_at("items.{at}.attribution.materials") == json.encode(common_materials(ids))
-    expect listed.int_at("items.{at}.attribution.earliest_year") == common_years(ids).first()
-    expect listed.int_at("items.{at}.attribution.latest_year") == common_years(ids).last()
-  }
-
-  shared = expected.filter(ids => Set.of(ids.map(id => finds[id - 1].holder)).size > 1)
-  expect scene.ids(officer().get("/objects?shared=true")) == shared.map(ids => ids[0])
-  expect scene.ids(officer().get("/fragments"), "holder_id") == finds.map(find => find.holder + 2)
-}
-
-fn record_finds() -> List<TestClient> {
-  searchers = ["ann", "bo"].map(name => scene.add_searcher(name))
-  for find in finds {
-    _ = scene.record(searchers[find.holder], find.materials, find.earliest, find.latest)
-  }
-
-  searchers
-}
+data Tried { one: (FindId, EdgeNumber), other: (FindId, EdgeNumber) }
 
 // Each round tries some fits, and then withdraws one of those that are confirmed.
-data Round { tried: [Fit; 4], withdrawn: u8 }
+data Round { tried: [Tried; 4], withdrawn: u8 }
 
 test "the server agrees with the model as fits are made and withdrawn" (rounds: [Round; 4]) {
   set_time_limit(5m)
   with_server(() => {
-    searchers = record_finds()
-    var fits = List<Fit>(), fit_ids = List<Int>()
+    var both = Comparison()
     for round in rounds {
-      for fit in round.tried {
-        reply = scene.propose(searchers[finds[fit.one.0 - 1].holder], fit.one, fit.other)
-        expect reply.status() == if is_allowed(fit, fits) { 201 } else { 409 }
-        if reply.status() == 201 {
-          fit_ids.push(scene.confirm(reply.int_at("id")).int_at("id"))
-          fits.push(fit)
+      for Tried { one, other } in round.tried {
+        if both.act(finds[one.0 - 1].holder_id, :propose(Edges { one, other })) == :created {
+          _ = both.act(officer_id, :decide(both.register.fits.size, :confirm))
         }
       }
 
-      expect_objects_of(fits)
-      if fits.is_empty() { continue }
-      at = round.withdrawn % fits.size
-      expect scene.withdraw(officer(), fit_ids.remove(at)).status() == 200
-      fits.remove(at)
-      expect_objects_of(fits)
+      both.expect_same_state()
+      confirmed = both.register.fit_ids(:confirmed)
+      if confirmed.is_empty() { continue }
+      _ = both.act(officer_id, :decide(confirmed[round.withdrawn % confirmed.size], :withdraw))
+      both.expect_same_state()
     }
   })
 }
 
-test "a join or a split is saved whole or not at all, whatever fails" {
+test "a join, a split or a correction is saved whole or not at all, whatever fails" {
   set_time_limit(5m)
-  action = each("2/confirm", "1/withdraw")
+  narrower = Attribution { materials: ["antler"], earliest_year: 4, latest_year: 5 }
+  action =
+    each(Action.decide(2, :confirm), Action.decide(1, :withdraw), Action.correct(1, narrower))
   with_server(() => {
-    ann = record_finds()[0]
-    fits = [Fit { one: (1, 1), other: (2, 1) }, Fit { one: (2, 2), other: (3, 1) }]
-    _ = scene.join(ann, fits[0].one, fits[0].other)
-    _ = scene.propose(ann, fits[1].one, fits[1].other)
-    reply = simulate(() => officer().post("/fits/{action}", ""))
+    var both = Comparison()
+    _ = both.act(2, :propose(Edges { one: (1, 1), other: (2, 1) }))
+    _ = both.act(officer_id, :decide(1, :confirm))
+    _ = both.act(2, :propose(Edges { one: (2, 2), other: (3, 1) }))
+    before = officer().get("/fragments").body
+    reply = simulate(() => send(officer(), action))
     kill()
     start([])
 
-    confirmed = scene.ids(ann.get("/fits?status=confirmed"))
-    if reply.end is :status(200) { expect confirmed != [1] }
-    expect_objects_of(confirmed.map(id => fits[id - 1]))
+    if reply.end is :status(200) or officer().get("/fragments").body != before {
+      expect both.register.apply(officer_id, action) == :changed
+    }
+
+    both.expect_same_state()
   })
 }

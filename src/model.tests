@@ -1,0 +1,165 @@
+// A slow, plain register that's written from SPEC.md and NOTES.md, and shares no code with the
+// server. It keeps only fragments and fits, and works out the objects afresh each time.
+import json { Json }
+
+pub const officer_id = 1
+
+pub data Attribution is Json { materials: List<Text>, earliest_year: Int, latest_year: Int }
+pub data Find { holder_id: Int, attribution: Attribution }
+
+// Each side is a fragment's id and an edge's number. A fragment has four edges.
+pub data Edges { one: (Int, Int), other: (Int, Int) }
+pub type Status = proposed | confirmed | rejected | withdrawn
+pub Status is Json
+pub data Fit { edges: Edges, proposed_by: Int, status: Status }
+
+pub data Object is Json {
+  id: Int,
+  attribution: Attribution,
+  fragment_count: Int,
+  holder_ids: List<Int>,
+}
+
+pub type Decision = confirm | reject | withdraw
+
+pub type Action =
+  | propose(Edges)
+  | decide(fit_id: Int, decision: Decision)
+  | correct(find_id: Int, attribution: Attribution)
+
+// A refusal has the name of the server's code for it.
+pub table Outcome    | status: Int {
+  changed            | 200
+  created            | 201
+  not_a_holder       | 403
+  not_an_officer     | 403
+  not_found          | 404
+  same_fragment      | 409
+  no_such_edge       | 409
+  edge_taken         | 409
+  no_common_material | 409
+  no_common_date     | 409
+  already_proposed   | 409
+  wrong_status       | 409
+}
+
+// Every find's materials and years are among these.
+pub const materials: List<Text> = ["bone", "antler", "ivory"]
+const years: List<Int> = List.filled_by(10, year => year)
+
+// Finds and fits are numbered from 1.
+pub data Register { finds: List<Find>, fits: List<Fit> = [] }
+
+// ## What it shows
+
+pub fn Register.fit_ids(self, status: Status) -> List<Int> {
+  List.filled_by(@fits.size, at => at + 1).filter(id => @fits[id - 1].status == status)
+}
+
+fn Register.confirmed(self) -> List<Edges> {
+  @fits.filter(fit => fit.status == :confirmed).map(fit => fit.edges)
+}
+
+// The finds that are in one object with this one, in order.
+pub fn Register.joined_to(self, id: Int) -> List<Int> {
+  var ids = Set.of([id])
+  for _ in @finds {
+    for Edges { one, other } in @confirmed() {
+      if ids.has(one.0) or ids.has(other.0) { ids.extend([one.0, other.0]) }
+    }
+  }
+
+  ids.keys().sorted()
+}
+
+fn Register.common_materials(self, ids: [Int]) -> List<Text> {
+  materials.filter(material => ids.all(id => @finds[id - 1].attribution.materials.has(material)))
+}
+
+fn Register.common_years(self, ids: [Int]) -> List<Int> {
+  attributions = ids.map(id => @finds[id - 1].attribution)
+  years.filter(year => attributions.all(one => one.earliest_year <= year <= one.latest_year))
+}
+
+pub fn Register.objects(self) -> List<Object> {
+  Set.of(List.filled_by(@finds.size, at => @joined_to(at + 1))).keys().map(ids => {
+    common = @common_years(ids)
+    attribution = Attribution {
+      materials: @common_materials(ids),
+      earliest_year: common[0],
+      latest_year: common[common.size - 1],
+    }
+
+    holder_ids = Set.of(ids.map(id => @finds[id - 1].holder_id)).keys().sorted()
+    Object { id: ids[0], attribution, fragment_count: ids.size, holder_ids }
+  })
+}
+
+// ## How it changes
+
+// Tries the action on a copy, and keeps that unless it's refused.
+pub fn Register.apply(edit self, caller: Int, action: Action) -> Outcome {
+  var draft = copy self
+  outcome = match action {
+    :propose(edges) => draft.propose(caller, edges)
+    :decide(id, decision) => draft.decide(caller, id, decision)
+    :correct(id, attribution) => draft.correct(caller, id, attribution)
+  }
+
+  if outcome.status < 400 { self = draft }
+  outcome
+}
+
+fn Register.clash_in_object_of(self, id: Int) -> Outcome? {
+  if @common_materials(@joined_to(id)).is_empty() { return :no_common_material }
+  if @common_years(@joined_to(id)).is_empty() { return :no_common_date }
+  none
+}
+
+fn Register.obstacle_to(self, edges: Edges) -> Outcome? {
+  sides = [edges.one, edges.other]
+  if edges.one.0 == edges.other.0 { return :same_fragment }
+  if not sides.all(side => 1 <= side.1 <= 4) { return :no_such_edge }
+  if @confirmed().any(fit => sides.has(fit.one) or sides.has(fit.other)) { return :edge_taken }
+
+  supposed = Fit { edges, proposed_by: 0, status: :confirmed }
+  Register { finds: @finds, fits: @fits + [supposed] }.clash_in_object_of(edges.one.0)
+}
+
+fn Register.propose(edit self, caller: Int, edges: Edges) -> Outcome {
+  sides = Set.of([edges.one, edges.other])
+  if not sides.any(side => @finds[side.0 - 1].holder_id == caller) { return :not_a_holder }
+  if @obstacle_to(edges) is some(refusal) { return refusal }
+  waiting = @fits.filter(fit => fit.status == :proposed)
+  if waiting.any(fit => Set.of([fit.edges.one, fit.edges.other]) == sides) {
+    return :already_proposed
+  }
+
+  @fits.push(Fit { edges, proposed_by: caller, status: :proposed })
+  :created
+}
+
+fn Register.decide(edit self, caller: Int, id: Int, decision: Decision) -> Outcome {
+  fit = @fits[id - 1]
+  (status, is_open_to_proposer) = match (fit.status, decision) {
+    (:proposed, :confirm) => (Status.confirmed, false)
+    (:proposed, :reject) => (Status.rejected, false)
+    (:proposed, :withdraw) => (Status.withdrawn, true)
+    (:confirmed, :withdraw) => (Status.withdrawn, false)
+    else => return :wrong_status
+  }
+
+  if not (caller == officer_id or (is_open_to_proposer and caller == fit.proposed_by)) {
+    return :not_an_officer
+  }
+
+  if decision == :confirm and @obstacle_to(fit.edges) is some(refusal) { return refusal }
+  @fits[id - 1].status = status
+  :changed
+}
+
+fn Register.correct(edit self, caller: Int, id: Int, attribution: Attribution) -> Outcome {
+  if caller != officer_id and caller != @finds[id - 1].holder_id { return :not_found }
+  @finds[id - 1].attribution = attribution
+  @clash_in_object_of(id) else :changed
+}
