@@ -1,4 +1,5 @@
 import keys
+import tasks
 import server/scenarios { anonymous }
 import ./scene { officer, with_server }
 
@@ -109,5 +110,21 @@ test "a searcher may record 50,000 fragments" {
     expect ann.post("/fragments", scene.fragment()).status() == 201
     expect ann.post("/fragments", scene.fragment()).text_at("code") == "over_quota"
     expect bo.post("/fragments", scene.fragment()).status() == 201
+  })
+}
+
+test "when a correction and a join that clash arrive at once, only one is accepted" {
+  with_server(() => {
+    (ann, bo) = (scene.add_searcher("ann"), scene.add_searcher("bo"))
+    rim = scene.record(ann, ["stoneware"], 1500, 1800)
+    _ = scene.propose(ann, (rim, 1), (scene.record(bo, ["stoneware"], 1700, 1800), 1))
+    statuses = simulate(only: [], () => tasks.map_index(2, at => {
+      if at == 0 { return scene.confirm(1).status() }
+      ann.patch("/fragments/1", `{"attribution":{"latest_year":1600}}`).status()
+    }))
+
+    expect statuses.sorted() == [200, 409]
+    expect scene.ids(ann.get("/objects"), "attribution.latest_year")
+      == if statuses[0] == 200 { [1800] } else { [1600, 1800] }
   })
 }

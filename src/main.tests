@@ -1,6 +1,7 @@
 // Compares the whole server with the plain register in model.tests.
 import json { Json }
 import keys
+import random { Rng }
 import server/scenarios { Reply, TestClient, kill, start }
 import ./model { Action, Attribution, Edges, Find, Object, Outcome, Register, officer_id }
 import ./scene { officer, with_server }
@@ -22,8 +23,12 @@ const finds: List<Find> = [
   find(4, ["bone", "antler", "ivory"], 3, 8),
 ]
 
-// The running server, with a client for each account, and the model that it has to agree with.
-type Comparison { clients: List<TestClient>, register: Register }
+// The running server, and the model that it has to agree with.
+type Comparison {
+  clients: List<TestClient>,
+  register: Register,
+  fit_ids: List<Int> = [],  // The server's numbers for the model's fits, which may have gaps.
+}
 
 fn Comparison.new() -> Comparison {
   var clients: List<TestClient> = [officer()]
@@ -41,10 +46,11 @@ fn Comparison.new() -> Comparison {
   Comparison { clients, register: Register { finds } }
 }
 
-fn send(client: TestClient, action: Action) -> Reply {
+fn Comparison.send(self, caller: Int, action: Action) -> Reply {
+  client = @clients[caller - 1]
   match action {
     :propose(edges) => scene.propose(client, edges.one, edges.other)
-    :decide(id, decision) => client.post("/fits/{id}/{decision}", "")
+    :decide(id, decision) => client.post("/fits/{@fit_ids[id - 1]}/{decision}", "")
     :correct(id, attribution) =>
       client.patch("/fragments/{id}", json.object().put("attribution", attribution).finish())
   }
@@ -52,10 +58,11 @@ fn send(client: TestClient, action: Action) -> Reply {
 
 // Takes the action on both, which have to give the same answer.
 fn Comparison.act(edit self, caller: Int, action: Action) -> Outcome {
-  reply = send(@clients[caller - 1], action)
+  reply = @send(caller, action)
   outcome = @register.apply(caller, action)
   expect reply.status() == outcome.status
-  if outcome.status >= 400 { expect reply.text_at("code") == outcome.name }
+  if outcome.status is 403 | 409 { expect reply.text_at("code") == outcome.name }
+  if outcome == :created { @fit_ids.push(reply.int_at("id")) }
   outcome
 }
 
@@ -112,6 +119,85 @@ test "the server agrees with the model as fits are made and withdrawn" (rounds: 
   })
 }
 
+fn pick<T: Copy>(edit rng: Rng, choices: [T]) -> T { choices[rng.below(choices.size)] }
+
+// Now and then, this is an edge that the fragment doesn't have.
+fn random_side(edit rng: Rng) -> (Int, Int) {
+  (1 + rng.below(finds.size), if rng.chance(0.03) { 5 } else { 1 + rng.below(3) })
+}
+
+fn random_attribution(edit rng: Rng) -> Attribution {
+  certain = pick(edit rng, model.materials)
+  materials = model.materials.filter(material => material == certain or rng.chance(0.6))
+  earliest_year = rng.below(7)
+  Attribution { materials, earliest_year, latest_year: min(earliest_year + rng.below(12), 9) }
+}
+
+// Returns an action, and a caller who may take it. Decisions are mostly aimed at a fit that's open
+// to them, or few objects would ever form.
+fn random_action(edit rng: Rng, register: Register) -> (Int, Action) {
+  waiting = rng.choice(register.fit_ids(:proposed))
+  confirmed = rng.choice(register.fit_ids(:confirmed))
+  match rng.below(20) {
+    0..=4 if waiting is some(id) => (officer_id, :decide(id, :confirm))
+    5 if waiting is some(id) => (officer_id, :decide(id, :reject))
+    6 if waiting is some(id) =>
+      (register.fits[id - 1].proposed_by, :decide(id, pick(edit rng, model.Decision.all)))
+    7 if confirmed is some(id) => (officer_id, :decide(id, :withdraw))
+    8 if not register.fits.is_empty() =>
+      (officer_id, :decide(1 + rng.below(register.fits.size), pick(edit rng, model.Decision.all)))
+    9 if rng.choice(register.fits) is some(fit) =>
+      (fit.proposed_by, :propose(Edges { one: fit.edges.other, other: fit.edges.one }))
+    10..=12 => {
+      at = rng.below(finds.size)
+      (finds[at].holder_id, :correct(at + 1, random_attribution(edit rng)))
+    }
+    else => {
+      (one, other) = (random_side(edit rng), random_side(edit rng))
+      (finds[one.0 - 1].holder_id, :propose(Edges { one, other }))
+    }
+  }
+}
+
+// Returns callers and their actions. Some are taken by just anyone.
+fn random_history(seed: u64) -> List<(Int, Action)> {
+  var rng = random.new(seed), register = Register { finds }, history = List<(Int, Action)>()
+  for _ in 0..80 {
+    (entitled, action) = random_action(edit rng, register)
+    caller = if rng.chance(0.15) { 1 + rng.below(4) } else { entitled }
+    _ = register.apply(caller, action)
+    history.push((caller, action))
+  }
+
+  history
+}
+
+test "the server agrees with the model after each step of a random history" (seed: u64) {
+  set_time_limit(5m)
+  with_server(() => {
+    var both = Comparison()
+    for (caller, action) in random_history(seed) {
+      _ = both.act(caller, action)
+      both.expect_same_state()
+    }
+  })
+}
+
+test "a few random histories reach every outcome, a split, and an object with three holders" {
+  var outcomes = Set<Outcome>(), has_split = false, most_holders = 0
+  for seed in 0..8 {
+    var register = Register { finds }
+    for (caller, action) in random_history(u64(seed)) {
+      count_before = register.objects().size
+      outcomes.add(register.apply(caller, action))
+      if register.objects().size > count_before { has_split = true }
+      for object in register.objects() { most_holders = max(most_holders, object.holder_ids.size) }
+    }
+  }
+
+  expect outcomes == Set.of(Outcome.all) and has_split and most_holders == 3
+}
+
 test "a join, a split or a correction is saved whole or not at all, whatever fails" {
   set_time_limit(5m)
   narrower = Attribution { materials: ["antler"], earliest_year: 4, latest_year: 5 }
@@ -123,7 +209,7 @@ test "a join, a split or a correction is saved whole or not at all, whatever fai
     _ = both.act(officer_id, :decide(1, :confirm))
     _ = both.act(2, :propose(Edges { one: (2, 2), other: (3, 1) }))
     before = officer().get("/fragments").body
-    reply = simulate(() => send(officer(), action))
+    reply = simulate(() => both.send(officer_id, action))
     kill()
     start([])
 

@@ -27,10 +27,11 @@ pub type Action =
   | decide(fit_id: Int, decision: Decision)
   | correct(find_id: Int, attribution: Attribution)
 
-// A refusal has the name of the server's code for it.
+// A 403 or a 409 has the name of the server's code for it.
 pub table Outcome    | status: Int {
   changed            | 200
   created            | 201
+  not_licensed       | 403
   not_a_holder       | 403
   not_an_officer     | 403
   not_found          | 404
@@ -127,6 +128,7 @@ fn Register.obstacle_to(self, edges: Edges) -> Outcome? {
 }
 
 fn Register.propose(edit self, caller: Int, edges: Edges) -> Outcome {
+  if caller == officer_id { return :not_licensed }
   sides = Set.of([edges.one, edges.other])
   if not sides.any(side => @finds[side.0 - 1].holder_id == caller) { return :not_a_holder }
   if @obstacle_to(edges) is some(refusal) { return refusal }
