@@ -138,5 +138,33 @@ pub Migrations is db.Schema {
       "index_shared_objects",
       "create index object_by_sharing on object ((cardinality(holder_ids) > 1), id)",
     ),
+    // An object that has no fragments breaks this too.
+    db_rules.always(
+      "object_sums_up_its_fragments",
+      "object",
+      """
+        (select min(fragment.id) = object.id
+            and count(*) = object.fragment_count
+            and max(fragment.earliest_year) = object.earliest_year
+            and min(fragment.latest_year) = object.latest_year
+            and array_agg(distinct fragment.holder_id order by fragment.holder_id)
+              = array(select unnest(object.holder_ids) order by 1)
+          from fragment where fragment.object_id = object.id)
+        """,
+    ),
+    // An object only lacks one of its first fragment's materials if another fragment does.
+    db_rules.always(
+      "object_has_every_common_material",
+      "object",
+      """
+        not exists (
+          select 1 from fragment first, unnest(first.materials) listed (material)
+          where first.id = object.id
+            and listed.material <> all(object.materials)
+            and not exists (
+              select 1 from fragment
+              where fragment.object_id = object.id and listed.material <> all(fragment.materials)))
+        """,
+    ),
   ]
 }

@@ -1,6 +1,9 @@
 import keys
 import sql
+import server/db { Schema }
 import server/scenarios
+import server/test_db
+import ./main
 import ./scene { with_server }
 
 with scenarios
@@ -47,5 +50,71 @@ test "the database refuses a new holder, and an object with nothing in common" {
         "update fragment set object_id = 1 where id = {id}",
       )
     }
+  })
+}
+
+// Joins Ann's fragment 1 to Bo's fragment 2, as stoneware or earthenware from 1600 to 1650.
+fn record_a_shared_jug() {
+  (ann, bo) = (scene.add_searcher("ann"), scene.add_searcher("bo"))
+  rim = scene.record(ann, ["stoneware", "earthenware", "porcelain"], 1500, 1650)
+  base = scene.record(bo, ["earthenware", "glass", "stoneware"], 1600, 1800)
+  _ = scene.join(ann, (rim, 1), (base, 1))
+}
+
+test "the database refuses an object whose dates are narrower than its fragments allow" {
+  with_server(() => {
+    record_a_shared_jug()
+    rule = "object_sums_up_its_fragments"
+    expect is_refused_by(rule, "update object set earliest_year = 1601")
+    expect is_refused_by(rule, "update object set latest_year = 1649")
+    expect is_refused_by(rule, "update fragment set earliest_year = 1599 where id = 2")
+    expect is_refused_by(rule, "update fragment set latest_year = 1651 where id = 1")
+  })
+}
+
+test "the database refuses an object that lacks a material which all its fragments allow" {
+  with_server(() => {
+    record_a_shared_jug()
+    rule = "object_has_every_common_material"
+    expect is_refused_by(rule, "update object set materials = array['stoneware']")
+    for (id, material) in [(1, "glass"), (2, "porcelain")] {
+      expect is_refused_by(
+        rule,
+        "update fragment set materials = materials || {material}::text where id = {id}",
+      )
+    }
+  })
+}
+
+test "the database refuses an object whose holders, count or number are wrong" {
+  with_server(() => {
+    record_a_shared_jug()
+    rule = "object_sums_up_its_fragments"
+    wrong_holders: List<List<Int>> = [[], [2], [2, 2], [1, 2], [1, 2, 3], [2, 3, 3]]
+    for ids in wrong_holders {
+      expect is_refused_by(rule, "update object set holder_ids = {ids}::bigint[]")
+    }
+
+    expect is_refused_by(rule, "update object set fragment_count = 1")
+    expect is_refused_by(rule, "insert into object values (9, array['jet'], 0, 0, 1, array[2])")
+    expect is_refused_by(rule, """
+      with moved as (update fragment set object_id = 2) update object set id = 2
+      """)
+  })
+}
+
+test "the rules about objects can be added to a register that's in use" {
+  first_release = Migrations.steps[..13]
+  rows: Sql = """
+    insert into account (name, role) values ('ann', 'searcher'), ('bo', 'searcher');
+    insert into object values (1, array['jet'], 5, 6, 2, array[3, 2]);
+    insert into fragment values
+      (1, 1, 3, '', array['jet', 'glass'], 0, 6, 1), (2, 1, 2, '', array['jet'], 5, 9, 1);
+    insert into fit values (1, 1, 1, 2, 1, 'confirmed', 2, now(), 1, now())
+    """
+  test_db.run(main.main, first_release, inserts: [rows], () => {
+    expect scene.ids(scene.officer().get("/objects?shared=true")) == [1]
+    expect is_refused_by("object_sums_up_its_fragments", "update object set holder_ids = array[2]")
+    expect scene.withdraw(scene.officer(), 1).status() == 200 and scene.object_ids() == [1, 2]
   })
 }
