@@ -166,5 +166,46 @@ pub Migrations is db.Schema {
               where fragment.object_id = object.id and listed.material <> all(fragment.materials)))
         """,
     ),
+    // These four keep every object connected. One `always` rule could say so, but it would walk an
+    // object three times for a join, and again for each proposal.
+    db_rules.on_insert("new_object_is_connected", "object", saved_object_is_connected),
+    db_rules.on_update("changed_object_is_connected", "object", saved_object_is_connected),
+    db_rules.on_delete("fit_stays_on_record", "fit", "false"),
+    db_rules.on_update(
+      "undone_fit_leaves_objects_connected",
+      "fit",
+      """
+        old.status <> 'confirmed' or (
+          select bool_and((select fragment_count from object where object.id = side.object_id) = (
+            with recursive reached (id) as (
+              select side.id
+              union
+              select unnest(
+                array(select case when fit.status = 'confirmed' then fit.second_fragment_id end
+                  from fit where fit.first_fragment_id = reached.id)
+                || array(select case when fit.status = 'confirmed' then fit.first_fragment_id end
+                  from fit where fit.second_fragment_id = reached.id))
+              from reached)
+            select count(reached.id) from reached))
+          from fragment side where side.id in (old.first_fragment_id, old.second_fragment_id))
+        """,
+    ),
   ]
 }
+
+// Follows confirmed fits from the object's first fragment, and counts the fragments that it
+// reaches. Don't turn the lookups into joins, or move the status into their `where`. Postgres may
+// then scan the whole object or every confirmed fit at each step.
+const saved_object_is_connected: Literal = """
+  new.fragment_count = 1 or new.fragment_count = (
+    with recursive reached (id) as (
+      select new.id
+      union
+      select unnest(
+        array(select case when fit.status = 'confirmed' then fit.second_fragment_id end
+          from fit where fit.first_fragment_id = reached.id)
+        || array(select case when fit.status = 'confirmed' then fit.first_fragment_id end
+          from fit where fit.second_fragment_id = reached.id))
+      from reached)
+    select count(reached.id) from reached)
+  """

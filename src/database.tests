@@ -103,6 +103,48 @@ test "the database refuses an object whose holders, count or number are wrong" {
   })
 }
 
+test "the database refuses to gather fragments that no confirmed fits connect" {
+  with_server(() => {
+    ann = scene.add_searcher("ann")
+    _ = scene.propose(ann, (scene.record(ann), 1), (scene.record(ann), 1))
+    expect is_refused_by(
+      "changed_object_is_connected",
+      """
+        with moved as (update fragment set object_id = 1), gone as (delete from object where id = 2)
+        update object set fragment_count = 2 where id = 1
+        """,
+    )
+    expect is_refused_by(
+      "new_object_is_connected",
+      """
+        with added as (insert into object values (8, array['jet'], 0, 0, 2, array[2]))
+        insert into fragment select id, 8, 2, '', array['jet'], 0, 0, 1 from generate_series(8, 9) id
+        """,
+    )
+  })
+}
+
+test "the database refuses to undo a fit that holds an object together, without a split" {
+  with_server(() => {
+    ann = scene.add_searcher("ann")
+    for _ in 0..4 { _ = scene.record(ann) }
+
+    // Two fits join each pair, so without the bridge every fragment still has a fit, and there are
+    // still as many fits as fragments.
+    for (one, other) in [(1, 4), (2, 3)] {
+      for edge in 1..=2 { _ = scene.join(ann, (one, edge), (other, edge)) }
+    }
+
+    bridge = scene.join(ann, (3, 3), (4, 3))
+    rule = "undone_fit_leaves_objects_connected"
+    expect is_refused_by(rule, "update fit set status = 'withdrawn' where id = {bridge}")
+    expect is_refused_by(rule, "update fit set first_fragment_id = 1 where id = {bridge}")
+    expect is_refused_by(rule, "update fit set status = 'withdrawn' where id in (1, 2)")
+    expect is_refused_by("fit_stays_on_record", "delete from fit where id = {bridge}")
+    expect scene.execute("update fit set status = 'withdrawn' where id = 1") succeeds
+  })
+}
+
 test "the rules about objects can be added to a register that's in use" {
   first_release = Migrations.steps[..13]
   rows: Sql = """
