@@ -14,4 +14,4 @@ limits src/main.stet
 
   // Fits and objects can't reveal a find spot, since their code can't read one.
   only src/find_spots may use src/access.own_find_spots, src/access.visible_find_spots
-  only src/fragments may use src/find_spots.visible_to
+  only src/fragments may use src/find_spots.load

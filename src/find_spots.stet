@@ -33,10 +33,47 @@ fn replace_find_spot(holder: User, edit tx: Tx, id: Int, spot: FindSpot) {
 
 data Located is Row { fragment_id: Int, spot: FindSpot }
 
-// Returns those of the fragments' find spots that the user may see, by fragment.
-pub fn visible_to(edit tx: Tx, user: User, fragment_ids: [Int]) -> Map<Int, FindSpot> {
+// Find spots as they came from the database. The field is private, so `shown_to` is the only way
+// for one to leave this module.
+pub type Loaded { by_fragment: Map<Int, FindSpot> }
+
+// The query already leaves out what the user may not see, but no proof can rely on what SQL does.
+pub fn load(edit tx: Tx, user: User, fragment_ids: [Int]) -> Loaded {
   rows = tx.all<Located>(
     "select * from {access.visible_find_spots(user)} where fragment_id = any({fragment_ids})"
   )
-  Map.of(rows, row => (row.fragment_id, row.spot))
+  Loaded { by_fragment: Map.of(rows, row => (row.fragment_id, row.spot)) }
+}
+
+// The user is neither a finds officer nor this holder.
+pub spec fn is_outsider(user: User, holder_id: Int) -> Bool {
+  user.staff is none and not (user.caller.id.to_int() is some(id) and id == holder_id)
+}
+
+// Returns the fragment's find spot if the user may see it.
+pub fn Loaded.shown_to(self, user: User, fragment_id: Int, holder_id: Int) -> FindSpot? {
+  claim if result is some(spot) { spot == @by_fragment.get(fragment_id) }
+  claim if @by_fragment.get(fragment_id) is some(spot) {
+    (result is none) == (is_outsider(user, holder_id) and not spot.is_public)
+  }
+
+  spot = try @by_fragment.get(fragment_id)
+  is_holder = access.account_id(user.caller) == holder_id
+  if spot.is_public or is_holder or user.staff is not none { spot } else { none }
+}
+
+// An outsider is shown the same, wherever a private fragment was found and whatever else was
+// loaded.
+pub proof fn private_spot_makes_no_difference(
+  one: Loaded,
+  other: Loaded,
+  user: User,
+  fragment_id: Int,
+  holder_id: Int,
+) {
+  require is_outsider(user, holder_id)
+  require one.by_fragment.get(fragment_id)?.is_public != true
+  require other.by_fragment.get(fragment_id)?.is_public != true
+
+  claim one.shown_to(user, fragment_id, holder_id) == other.shown_to(user, fragment_id, holder_id)
 }

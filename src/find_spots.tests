@@ -55,3 +55,14 @@ test "someone who holds a joined piece can tell nothing about a private find spo
     worlds.also_get(["/objects?shared=true", "/fragments?object_id={rim}"])
   })
 }
+
+// The proved check would hide a slip in the query, so this stores a row that can't be read.
+test "the query for find spots leaves out those that are private to someone else" {
+  with_server(() => {
+    (ann, bo) = (scene.add_searcher("ann"), scene.add_searcher("bo"))
+    _ = scene.join(ann, (scene.record(ann), 1), (scene.record(bo), 1))
+    scene.execute("update find_spot set place = '' where fragment_id = 1")
+    expect ann.get("/fragments").status() == 500
+    expect bo.get("/fragments").status() == 200
+  })
+}

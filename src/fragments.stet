@@ -47,7 +47,32 @@ data Fragment is Json {
 Fragment is Row { skip find_spot }
 Fragment is row_ids.Searchable { skip find_spot }
 
+// It has no find spot that's private to someone else.
+spec fn Fragment.is_safe_for(self, user: User) -> Bool {
+  if @find_spot is some(spot) and find_spots.is_outsider(user, @holder_id) {
+    spot.is_public
+  } else {
+    true
+  }
+}
+
+fn Fragment.shown_to(self, user: User, spots: find_spots.Loaded) -> Fragment {
+  // The right to a find spot comes from holding that very fragment, and not another of its object.
+  claim before find_spots.Loaded.shown_to(_, _, fragment_id, holder_id) {
+    fragment_id == @id.value and holder_id == @holder_id
+  }
+
+  claim identical(result, Fragment { ..self, find_spot: result.find_spot })
+
+  Fragment { ..self, find_spot: spots.shown_to(user, @id.value, @holder_id) }
+}
+
 fn record_fragment(searcher: Licensed, edit tx: Tx, new: NewFragment) -> Created<Fragment> {
+  claim if succeeds { result.value.is_safe_for(searcher.user) }
+
+  // No refusal comes after a find spot has been read, so none can depend on one.
+  claim if fails { find_spots.load never returned _ }
+
   own = access.own_fragments(searcher.user)
   if row.required(tx.one<Int>("select count(*) from {own}")) >= max_fragments_per_searcher {
     fail error.conflict(
@@ -78,6 +103,9 @@ data Details is Json, Row { description: Description, attribution: Attribution }
 data Correctable is Row { id: Int, details: Details }
 
 fn correct_fragment(user: User, edit tx: Tx, id: Int, patch: http.Patch<Details>) -> Fragment {
+  claim if succeeds { result.is_safe_for(user) }
+  claim if fails { find_spots.load never returned _ }
+
   rows = access.fragments_to_correct(user)
   before = error.found(tx.find<Correctable>(rows, id))
   tx.save(rows, before, Correctable { id, details: patch.applied_to(before.details) })
@@ -86,9 +114,11 @@ fn correct_fragment(user: User, edit tx: Tx, id: Int, patch: http.Patch<Details>
 }
 
 fn show_fragment(user: User, edit tx: Tx, id: Int) -> Fragment {
-  var fragment = error.found(tx.find<Fragment>(access.fragments(), id))
-  fragment.find_spot = find_spots.visible_to(edit tx, user, [id]).get(id)
-  fragment
+  claim if succeeds { result.is_safe_for(user) }
+  claim if fails { find_spots.load never returned _ }
+
+  fragment = error.found(tx.find<Fragment>(access.fragments(), id))
+  fragment.shown_to(user, find_spots.load(edit tx, user, [id]))
 }
 
 // `material` and `year` find the fragments that could be of that material or from that year.
@@ -105,6 +135,12 @@ fn list_fragments(
   filter: Filter,
   paging: owned.Wanted<100>,
 ) -> Page<Fragment> {
+  claim if succeeds {
+    every fragment in result.items { fragment.is_safe_for(user) }
+  }
+
+  claim if fails { find_spots.load never returned _ }
+
   var rows = access.fragments()
   if filter.object_id is some(id) { rows = rows.where("object_id = {id}") }
   if filter.holder_id is some(id) { rows = rows.where("holder_id = {id}") }
@@ -113,8 +149,7 @@ fn list_fragments(
     rows = rows.where("{year} between earliest_year and latest_year")
   }
 
-  var page = tx.page<Fragment>(rows, "id", paging.page())
-  spots = find_spots.visible_to(edit tx, user, page.items.map(fragment => fragment.id.value))
-  for edit fragment in page.items { fragment.find_spot = spots.get(fragment.id.value) }
-  page
+  page = tx.page<Fragment>(rows, "id", paging.page())
+  spots = find_spots.load(edit tx, user, page.items.map(fragment => fragment.id.value))
+  Page { items: page.items.map(fragment => fragment.shown_to(user, spots)), next: page.next }
 }

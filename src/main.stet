@@ -21,6 +21,12 @@ import ./find_spots
 import ./fits
 import ./catalogue
 
+// A find spot only reaches a reply by way of the functions whose claims say who is shown it.
+claim never uses access.visible_find_spots except [find_spots.load]
+claim never uses access.own_find_spots except [find_spots.add, find_spots.replace_find_spot]
+claim never uses find_spots.load except [fragments.show_fragment, fragments.list_fragments]
+claim never uses find_spots.Loaded.shown_to except [fragments.Fragment.shown_to]
+
 fn add_routes(edit router: http.Router<Text>) {
   accounts.add_routes(edit router)
   fragments.add_routes(edit router)
