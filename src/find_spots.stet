@@ -39,6 +39,17 @@ pub type Loaded { by_fragment: Map<Int, FindSpot> }
 
 // The query already leaves out what the user may not see, but no proof can rely on what SQL does.
 pub fn load(edit tx: Tx, user: User, fragment_ids: [Int]) -> Loaded {
+  claim if fails { Tx.all<Located> never returned _ }
+
+  // Each spot is kept under its own fragment.
+  claim if succeeds {
+    any Tx.all<Located> returned found {
+      every id, spot in result.by_fragment {
+        any row in found { row.fragment_id == id and row.spot == spot }
+      }
+    }
+  }
+
   rows = tx.all<Located>(
     "select * from {access.visible_find_spots(user)} where fragment_id = any({fragment_ids})"
   )
