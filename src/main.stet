@@ -27,6 +27,9 @@ claim never uses access.own_find_spots except [find_spots.add, find_spots.replac
 claim never uses find_spots.load except [fragments.show_fragment, fragments.list_fragments]
 claim never uses find_spots.Loaded.shown_to except [fragments.Fragment.shown_to]
 
+// No route changes a fit's status until its caller has been judged, in the same transaction.
+claim before access.fits_to_decide inside db.change { fits.find_to_decide returned _ }
+
 fn add_routes(edit router: http.Router<Text>) {
   accounts.add_routes(edit router)
   fragments.add_routes(edit router)
