@@ -29,6 +29,7 @@
 - If fragments have neither a material nor a year in common, the refusal names the material.
 - Several proposals may compete for an edge, but the same two edges have only one open fit.
 - A rejected or withdrawn fit stays on record and is final. The same edges can be proposed again.
+- Fits' numbers may have gaps, and an object's `holder_ids` are in no set order.
 - A correction is refused if it would leave the object's fragments with no material or year in common. An officer has to withdraw a fit first.
 - A fragment can't be deleted, and its number of edges can't be changed.
 - A searcher may record 50,000 fragments and propose 100,000 fits. A fragment has up to 1,000 edges. In characters, a description has up to 2,000, a find spot 500, a name 200 and a licence number 100.

@@ -59,21 +59,33 @@ A refused fit gets 409, with one of these as its `code`: `same_fragment`, `no_su
 
 ## What's proved, and what isn't
 
-**Proved,** of the code that decides, for whatever fragments and fits it's given:
+**Proved of fits and objects,** in the code that decides, for whatever fragments and fits it's given:
 - An accepted fit never gives an edge a second partner.
-- A fit is accepted exactly when it's between free edges of two fragments, and all the fragments of the resulting object have a material and a year in common.
+- A fit is judged sound exactly when it's between free edges of two fragments, and all the fragments of the resulting object have a material and a year in common.
+- When a fit or a correction is refused for having nothing in common, the refusal names the material if none is shared, and otherwise the date.
 - An object that's made by a join, a split or a correction has exactly the materials and years that all its fragments allow, and exactly their holders.
 - After a split, two fragments are together exactly when the remaining fits connect them, and none is lost or in two objects.
 - Objects are only joined or split for a caller who is signed in as a finds officer.
+- The only decision that a searcher is allowed is to withdraw a waiting proposal of their own.
 
-Loading those fragments and fits from the database, saving the outcome and signing in are only tested.
+Every route that decides a fit is proved to judge its caller first. That it then saves what was judged is only tested, as are loading from the database and signing in.
 
-**Checked by the database on every write:** an edge has at most one confirmed partner, an object's fragments have a material and a year in common, both sides of a confirmed fit are in one object, and a fragment's holder never changes.
+**Proved of find spots,** whichever ones the database returns:
+- A fragment that's recorded, corrected, shown or listed only comes with a private find spot if the caller is its holder or a finds officer. Holding another piece of its object isn't enough.
+- Anyone else is shown the same fragment wherever it was found, and none of those four handlers refuses a request once it has read a find spot.
 
-**Checked by the compiler:** the modules for fits and objects may not use the table of find spots, or the function that reads it.
+These proofs stop at what each handler returns, and say nothing of timing or panics. They trust the database to say who holds a fragment and which spots are public. They can't see inside SQL, so it's only tested that no list is filtered or sorted by a private spot, and that hiding one is saved.
+
+**Checked by the compiler:** the modules for fits and objects may not use the table of find spots. Only one function uses the access that src/access.stet gives for reading it, and only those four handlers reach that function.
+
+**Checked by the database at each commit,** whichever route wrote:
+- An edge has at most one confirmed partner.
+- An object has exactly the materials and years that all its fragments allow, which is at least one of each. It has exactly their holders and their count, and the number of the first.
+- Two fragments are in one object exactly when confirmed fits connect them.
+- A fragment's holder never changes, and a fit is never deleted.
 
 **Only tested:**
-- Who is shown a private find spot. One test tries every route as the holder of a joined piece, and requires the same replies wherever the other piece was found.
-- The list of shared objects. The whole server is compared with a plain model over generated fits and withdrawals.
-- Licences, the other permissions, quotas, filters, and whether a refusal names the material or the date.
-- Requests that race, crashes during a join or a split, and an object of 1,024 fragments on two real copies of the server.
+- That no route gives a private find spot away. Every route is tried by the holder of another piece, who has to get the same replies wherever the private one was found. That's done after a join and after a split, for a spot that was always private and for one that was published and then hidden.
+- The query that lists shared objects, and the server as a whole. It's compared with a plain model over random proposals, confirmations, rejections, withdrawals and corrections, by three holders and an officer.
+- Licences and what a searcher can still do without one, the other permissions, quotas and filters.
+- Requests that race, crashes during a join, a split or a correction, and an object of 1,024 fragments on two real copies of the server.
