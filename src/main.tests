@@ -198,11 +198,8 @@ test "a few random histories reach every outcome, a split, and an object with th
   expect outcomes == Set.of(Outcome.all) and has_split and most_holders == 3
 }
 
-test "a join, a split or a correction is saved whole or not at all, whatever fails" {
-  set_time_limit(5m)
-  narrower = Attribution { materials: ["antler"], earliest_year: 4, latest_year: 5 }
-  action =
-    each(Action.decide(2, :confirm), Action.decide(1, :withdraw), Action.correct(1, narrower))
+// Takes the action under faults, when fit 1 is confirmed and fit 2 is waiting.
+fn expect_saved_whole_or_not_at_all(action: Action) {
   with_server(() => {
     var both = Comparison()
     _ = both.act(2, :propose(Edges { one: (1, 1), other: (2, 1) }))
@@ -219,4 +216,15 @@ test "a join, a split or a correction is saved whole or not at all, whatever fai
 
     both.expect_same_state()
   })
+}
+
+test "a join or a split is saved whole or not at all, whatever fails" {
+  set_time_limit(5m)
+  expect_saved_whole_or_not_at_all(each(Action.decide(2, :confirm), Action.decide(1, :withdraw)))
+}
+
+test "a correction is saved whole or not at all, whatever fails" {
+  set_time_limit(5m)
+  narrower = Attribution { materials: ["antler"], earliest_year: 4, latest_year: 5 }
+  expect_saved_whole_or_not_at_all(:correct(1, narrower))
 }
