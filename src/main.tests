@@ -30,10 +30,10 @@ type Comparison {
   fit_ids: List<Int> = [],  // The server's numbers for the model's fits, which may have gaps.
 }
 
-fn Comparison.new() -> Comparison {
+fn Comparison.new(recorded: [Find] = finds) -> Comparison {
   var clients: List<TestClient> = [officer()]
-  for name in ["ann", "bo", "cy"] { clients.push(scene.add_searcher(name)) }
-  for Find { holder_id, attribution } in finds {
+  for Find { holder_id, attribution } in recorded {
+    if holder_id > clients.size { clients.push(scene.add_searcher("searcher {holder_id}")) }
     Attribution { materials, earliest_year, latest_year } = attribution
     _ = scene.record(
       clients[holder_id - 1],
@@ -43,7 +43,7 @@ fn Comparison.new() -> Comparison {
     )
   }
 
-  Comparison { clients, register: Register { finds } }
+  Comparison { clients, register: Register { finds: recorded } }
 }
 
 fn Comparison.send(self, caller: Int, action: Action) -> Reply {
@@ -85,9 +85,9 @@ fn Comparison.expect_same_state(self) {
   expect listed_objects("?holder_id=3") == objects.filter(object => object.holder_ids.has(3))
 
   fragments = officer().get("/fragments")
-  expect scene.ids(fragments, "holder_id") == finds.map(one => one.holder_id)
+  expect scene.ids(fragments, "holder_id") == @register.finds.map(one => one.holder_id)
   expect scene.ids(fragments, "object_id")
-    == List.filled_by(finds.size, at => @register.joined_to(at + 1)[0])
+    == List.filled_by(@register.finds.size, at => @register.joined_to(at + 1)[0])
   expect items<ListedFit>(officer().get("/fits")).map(fit => fit.status)
     == @register.fits.map(fit => fit.status)
 }
@@ -201,7 +201,7 @@ test "a few random histories reach every outcome, a split, and an object with th
 // Takes the action under faults, when fit 1 is confirmed and fit 2 is waiting.
 fn expect_saved_whole_or_not_at_all(action: Action) {
   with_server(() => {
-    var both = Comparison()
+    var both = Comparison(finds[..3])
     _ = both.act(2, :propose(Edges { one: (1, 1), other: (2, 1) }))
     _ = both.act(officer_id, :decide(1, :confirm))
     _ = both.act(2, :propose(Edges { one: (2, 2), other: (3, 1) }))
