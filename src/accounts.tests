@@ -1,5 +1,6 @@
 import keys
-import server/scenarios { anonymous }
+import tasks
+import server/scenarios { Reply, anonymous, wait }
 import ./scene { officer, with_server }
 
 with scenarios
@@ -21,6 +22,23 @@ test "only an officer hands out tokens, and a new token ends the last one" {
     expect officer().post("/accounts/2/token", "").status() == 201
     expect ann.post("/accounts/2/token", "").status() == 401
     expect officer().post("/accounts/9/token", "").status() == 404
+  })
+}
+
+// Replaces the account's token half a second after the request has begun.
+fn with_token_replaced_during(account_id: Int, request: fn() -> Reply) -> Reply {
+  (reply, _) = tasks.all(request, () => {
+    wait(500ms)
+    expect officer().post("/accounts/{account_id}/token", "").status() == 201
+  })
+
+  reply
+}
+
+test "a token that has been ended can't get itself a new one by finishing a slow request" {
+  with_server(() => {
+    flo = scene.add_account("flo", "officer").with_slow_body(1s)
+    expect with_token_replaced_during(2, () => flo.post("/accounts/2/token", `{ }`)).status() == 401
   })
 }
 
