@@ -12,6 +12,11 @@ limits src/main.stet
   only src/fits may use src/access.fits_to_decide
   nobody may use db.unchecked
 
+  // The library's callers go by a token as it was before the request's body arrived. A route has to
+  // take one from src/access, which looks at the token again in the route's own transaction.
+  nobody may use http.SignedIn.admit, http.Staff.admit, http.MaybeStaff.admit
+  nobody may use http.IfSignedIn.admit, verbs.HasRole.admit
+
   // Fits and objects can't reveal a find spot, since their code can't read one.
   only src/find_spots may use src/access.own_find_spots, src/access.visible_find_spots
   only src/fragments may use src/find_spots.load

@@ -42,6 +42,30 @@ test "a token that has been ended can't get itself a new one by finishing a slow
   })
 }
 
+test "no route serves a token that was ended while its request was arriving" {
+  (role, method, path, body) = each(
+    ("officer", "POST", "/accounts", `{"name":"cy","role":"officer"}`),
+    ("officer", "GET", "/accounts", `{ }`),
+    ("officer", "GET", "/fragments/1", `{ }`),
+    ("officer", "POST", "/fits/1/confirm", `{ }`),
+    ("searcher", "GET", "/fragments", `{ }`),
+    ("searcher", "PUT", "/fragments/1/find_spot", `{"place":"Bankside","is_public":true}`),
+    ("searcher", "POST", "/fragments", scene.fragment()[..]),
+  )
+  is_ended = each(false, true)
+  with_server(() => {
+    (ann, flo) = (scene.add_searcher("ann"), scene.add_account("flo", "officer"))
+    _ = scene.propose(ann, (scene.record(ann), 1), (scene.record(ann), 1))
+    (id, caller) = if role == "searcher" { (2, ann) } else { (3, flo) }
+    _ = scene.add_account("bo", "searcher")
+    reply = with_token_replaced_during(
+      if is_ended { id } else { 4 },
+      () => caller.with_slow_body(1s).call(method, path, body),
+    )
+    expect if is_ended { reply.status() == 401 } else { reply.status() < 300 }
+  })
+}
+
 test "only an officer records a licence, and only for a searcher" {
   with_server(() => {
     ann = scene.add_searcher("ann")
