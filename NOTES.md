@@ -16,6 +16,7 @@
 5. Nobody but me and the finds officers learns my private find spot, whatever my fragment is joined to.
 6. Only a finds officer confirms a fit, or undoes a confirmed one.
 7. The list of shared objects has every object whose pieces are held by several people, and no other.
+8. A token that has been replaced is refused, even in a request that was still arriving.
 
 ## Other rules
 - Everyone who is signed in sees all fragments, fits, objects and names. Only its searcher and the officers see a licence.

@@ -7,7 +7,7 @@ import keys
 import sql { Row }
 import server/auth
 import server/db { Tx }
-import server/http { MaybeStaff, SignedIn, Staff }
+import server/http { SignedIn, Staff }
 import server/row_ids
 import server/tables
 import server/verbs
@@ -20,49 +20,80 @@ pub type Role = searcher | officer
 pub Role is Json
 pub Role is Row
 
-pub type Officer = Staff<Text>
-
-// Anyone who is signed in, whether a searcher or a finds officer.
-pub type User = MaybeStaff<Text>
-
-// A searcher whose licence is current.
-pub check Licensed { pub readonly user: User, pub readonly id: Int }
-
-pub Licensed is verbs.Caller<Text> {
-  checks = ["licensed"]
-  fn admit(take by: User, _given: (), edit tx: Tx) -> Licensed {
-    id = account_id(by.caller)
-    if not (visible_licence(edit tx, by, id) is some(licence) and licence.is_current(Clock.now())) {
-      fail error.forbidden("this takes a current licence", code: "not_licensed")
-    }
-
-    Licensed { user: by, id }
-  }
-}
-
 // The first migration adds this account, which is an officer's.
-const admin_id: Str = "1"
+const admin_id = 1
+
+// Who sent a request, as of when its headers arrived. ADMIN_TOKEN has no hash.
+pub type Bearer { id: Int, token_hash: [u8; 32]? }
 
 data TokenOwner is Row { id: Int, role: Role }
 
 // The admin's token is a setting. Every other is stored, as its hash.
-pub fn sign_in(request: http.SignInRequest, admin_token: keys.Key) -> auth.SignIn<Text> {
+pub fn sign_in(request: http.SignInRequest, admin_token: keys.Key) -> auth.SignIn<Bearer> {
   proof = auth.verify_key("ADMIN_TOKEN", request.bearer(), admin_token) catch e {
     return auth.key_unavailable(e)
   }
 
   if proof is not none {
-    return auth.by_proof_lookup(proof, _ => :found(copy admin_id, Int(Role.officer)))
+    admin = Bearer { id: admin_id, token_hash: none }
+    return auth.by_proof_lookup_with_id(proof, _ => :found(admin, Int(Role.officer)), account_of)
   }
 
-  auth.by_hash(request.bearer(), hash => {
-    owner = Accounts.whole().find_by_token<TokenOwner>("token_hash", hash) else return :unknown
-    :found("{owner.id}", Int(owner.role))
-  })
+  auth.by_hash_with_id(request.bearer(), find_bearer, account_of)
 }
 
-pub fn account_id(caller: SignedIn<Text>) -> Int {
-  caller.id.to_int() else panic("sign_in names each caller by their account's number")
+fn find_bearer(take hash: [u8; 32]) -> auth.LookupResult<Bearer> {
+  owner = Accounts.whole().find_by_token<TokenOwner>("token_hash", hash) else return :unknown
+  :found(Bearer { id: owner.id, token_hash: hash }, Int(owner.role))
+}
+
+fn account_of(bearer: Bearer) -> Text { "{bearer.id}" }
+
+// A searcher or a finds officer, whose token is still good in the route's own transaction.
+pub check User { pub readonly id: Int, pub readonly is_officer: Bool }
+
+pub User is verbs.Caller<Bearer> {
+  checks = ["current token"]
+  fn admit(take by: SignedIn<Bearer>, _given: (), edit tx: Tx) -> User { current_user(edit tx, by) }
+}
+
+// A token can be ended while its request's body is still arriving.
+fn current_user(edit tx: Tx, caller: SignedIn<Bearer>) -> User {
+  // Nobody is taken for someone else, and no searcher for an officer.
+  claim if succeeds { result.id == caller.id.id }
+  claim if succeeds and result.is_officer { caller.role > Int(Role.searcher) }
+
+  if caller.id.token_hash is some(hash) {
+    _ = tx.one<Int>("select id from {Accounts.rows()} where token_hash = {hash}")
+      else fail error.new(401, "that token has been replaced", code: "token_ended")
+  }
+
+  User { id: caller.id.id, is_officer: caller.role == Int(Role.officer) }
+}
+
+pub check Officer { user: User }
+
+pub Officer is verbs.Caller<Bearer> {
+  checks = ["current token"]
+  fn admit(take by: Staff<Bearer>, _given: (), edit tx: Tx) -> Officer {
+    Officer { user: current_user(edit tx, http.caller_of_staff(by)) }
+  }
+}
+
+// A searcher whose licence is current.
+pub check Licensed { pub readonly user: User }
+
+pub Licensed is verbs.Caller<Bearer> {
+  checks = ["current token", "licensed"]
+  fn admit(take by: SignedIn<Bearer>, _given: (), edit tx: Tx) -> Licensed {
+    user = current_user(edit tx, by)
+    if not (visible_licence(edit tx, user, user.id) is some(licence)
+        and licence.is_current(Clock.now())) {
+      fail error.forbidden("this takes a current licence", code: "not_licensed")
+    }
+
+    Licensed { user }
+  }
 }
 
 // ## Accounts
@@ -90,7 +121,7 @@ pub fn licences_to_manage(_: Officer) -> sql.Writable<Licences, sql.Everyone> { 
 
 // Officers see everyone's licence, and a searcher only their own.
 pub fn visible_licence(edit tx: Tx, user: User, id: Int) -> Licence? {
-  if user.staff is none and id != account_id(user.caller) { return none }
+  if not user.is_officer and id != user.id { return none }
   tx.one<Licence>("select * from {Licences.rows()} where account_id = {id}")
 }
 
@@ -112,11 +143,11 @@ pub Fragments is row_ids.Table {
 pub fn fragments() -> sql.Rows<Fragments> { Fragments.rows().read_only() }
 
 pub fn own_fragments(user: User) -> sql.Writable<Fragments, sql.Everyone> {
-  Fragments.rows().restrict_to("holder_id = {account_id(user.caller)}")
+  Fragments.rows().restrict_to("holder_id = {user.id}")
 }
 
 pub fn fragments_to_correct(user: User) -> sql.Writable<Fragments, sql.Everyone> {
-  if user.staff is none { own_fragments(user) } else { Fragments.rows() }
+  if user.is_officer { Fragments.rows() } else { own_fragments(user) }
 }
 
 pub type Objects {}
@@ -148,7 +179,7 @@ pub fn own_find_spots(user: User) -> sql.Writable<FindSpots, sql.Everyone> {
 // A private find spot is for its fragment's holder and the officers. Fits have no bearing on that.
 pub fn visible_find_spots(user: User) -> sql.Rows<FindSpots> {
   spots = FindSpots.rows().read_only()
-  if user.staff is none { spots.where_any(["is_public", is_own_find_spot(user)]) } else { spots }
+  if user.is_officer { spots } else { spots.where_any(["is_public", is_own_find_spot(user)]) }
 }
 
 // ## Fits
@@ -163,7 +194,7 @@ Fits is tables.Shared {
 pub fn fits() -> sql.Rows<Fits> { Fits.rows().read_only() }
 
 pub fn own_fits(searcher: Licensed) -> sql.Writable<Fits, sql.Everyone> {
-  Fits.rows().restrict_to("proposed_by = {searcher.id}")
+  Fits.rows().restrict_to("proposed_by = {searcher.user.id}")
 }
 
 // Which decisions a caller may make depends on the fit, so fit_status.judge says that.

@@ -9,10 +9,10 @@ import server/owned
 import server/row
 import server/row_ids { Id }
 import server/verbs { Verbs }
-import ./access { Accounts, Officer, Role, User }
+import ./access { Accounts, Bearer, Officer, Role, User }
 import ./licences { Licence }
 
-pub fn add_routes(edit router: http.Router<Text>) {
+pub fn add_routes(edit router: http.Router<Bearer>) {
   router.change("POST /accounts", add_account)
   router.read("GET /accounts", list_accounts)
   router.query("GET /accounts/:id", show_account)
@@ -56,9 +56,7 @@ fn show_account(user: User, edit tx: Tx, id: Int) -> Profile {
   Profile { id, name: account.name, role: account.role, licence }
 }
 
-fn show_own_account(user: User, edit tx: Tx) -> Profile {
-  show_account(user, edit tx, access.account_id(user.caller))
-}
+fn show_own_account(user: User, edit tx: Tx) -> Profile { show_account(user, edit tx, user.id) }
 
 // This also renews a licence, or with a date in the past, revokes it.
 fn set_licence(officer: Officer, edit tx: Tx, id: Int, licence: Licence) {

@@ -4,10 +4,10 @@ import server/db { Page }
 import server/http
 import server/owned
 import server/verbs { Verbs }
-import ./access { User }
+import ./access { Bearer, User }
 import ./objects { Object }
 
-pub fn add_routes(edit router: http.Router<Text>) {
+pub fn add_routes(edit router: http.Router<Bearer>) {
   router.read("GET /objects", list_objects)
   router.read("GET /objects/:id", show_object)
 }

@@ -5,9 +5,9 @@ import sql { Row }
 import server/db { Tx }
 import server/http
 import server/verbs { Verbs }
-import ./access { User }
+import ./access { Bearer, User }
 
-pub fn add_routes(edit router: http.Router<Text>) {
+pub fn add_routes(edit router: http.Router<Bearer>) {
   router.change("PUT /fragments/:id/find_spot", replace_find_spot)
 }
 
@@ -58,7 +58,7 @@ pub fn load(edit tx: Tx, user: User, fragment_ids: [Int]) -> Loaded {
 
 // The user is neither a finds officer nor this holder.
 pub spec fn is_outsider(user: User, holder_id: Int) -> Bool {
-  user.staff is none and not (user.caller.id.to_int() is some(id) and id == holder_id)
+  not user.is_officer and user.id != holder_id
 }
 
 // Returns the fragment's find spot if the user may see it.
@@ -69,8 +69,7 @@ pub fn Loaded.shown_to(self, user: User, fragment_id: Int, holder_id: Int) -> Fi
   }
 
   spot = try @by_fragment.get(fragment_id)
-  is_holder = access.account_id(user.caller) == holder_id
-  if spot.is_public or is_holder or user.staff is not none { spot } else { none }
+  if spot.is_public or user.id == holder_id or user.is_officer { spot } else { none }
 }
 
 // An outsider is shown the same, wherever a private fragment was found and whatever else was

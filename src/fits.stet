@@ -7,14 +7,14 @@ import server/http { Created }
 import server/owned
 import server/row
 import server/verbs { Verbs }
-import ./access { Licensed, User }
+import ./access { Bearer, Licensed, User }
 import ./fit_status { Party, Status }
 import ./joints { Edge, Joint }
 import ./register { JointRow }
 
 const max_fits_per_searcher = 100_000
 
-pub fn add_routes(edit router: http.Router<Text>) {
+pub fn add_routes(edit router: http.Router<Bearer>) {
   router.change("POST /fits", propose)
   router.read("GET /fits", list_fits)
   router.query("GET /fits/:id", show_fit)
@@ -59,7 +59,7 @@ fn propose(searcher: Licensed, edit tx: Tx, joint: Joint) -> Created<Fit> {
   register.check_join(edit tx, joint)
   added = tx.execute_one<FitRow>("""
     insert into {own} (first_fragment_id, first_edge, second_fragment_id, second_edge, proposed_by)
-    values ({first.fragment_id}, {first.number}, {second.fragment_id}, {second.number}, {searcher.id})
+    values ({first.fragment_id}, {first.number}, {second.fragment_id}, {second.number}, {searcher.user.id})
     on conflict do nothing returning *
     """)
     else fail error.conflict("that fit is already proposed", code: "already_proposed")
@@ -71,7 +71,7 @@ fn confirm(user: User, edit tx: Tx, id: Int) -> Fit {
   register.join(edit tx, user, fit.sides.joint())
   confirmed = row.required(tx.execute_one<FitRow>("""
     update {access.fits_to_decide()}
-    set status = 'confirmed', confirmed_by = {access.account_id(user.caller)}, confirmed_at = now()
+    set status = 'confirmed', confirmed_by = {user.id}, confirmed_at = now()
     where id = {id} returning *
     """))
   confirmed.shown()
@@ -85,7 +85,7 @@ fn close(edit tx: Tx, user: User, id: Int, status: Status) -> Fit {
   fit = find_to_decide(edit tx, user, id, status)
   closed = row.required(tx.execute_one<FitRow>("""
     update {access.fits_to_decide()}
-    set status = {status}, closed_by = {access.account_id(user.caller)}, closed_at = now()
+    set status = {status}, closed_by = {user.id}, closed_at = now()
     where id = {id} returning *
     """))
   if fit.status == :confirmed { register.separate(edit tx, user, fit.sides.joint()) }
@@ -95,10 +95,8 @@ fn close(edit tx: Tx, user: User, id: Int, status: Status) -> Fit {
 // Returns the fit if the user may give it this status, and otherwise fails.
 fn find_to_decide(edit tx: Tx, user: User, id: Int, status: Status) -> FitRow {
   // A searcher can only withdraw a waiting proposal of their own.
-  claim if succeeds and user.staff is none {
-    status == :withdrawn
-      and result.status == :proposed
-      and user.caller.id.to_int() == result.history.proposed_by
+  claim if succeeds and not user.is_officer {
+    status == :withdrawn and result.status == :proposed and user.id == result.history.proposed_by
   }
 
   fit = error.found(tx.find<FitRow>(access.fits(), id))
@@ -112,8 +110,8 @@ fn find_to_decide(edit tx: Tx, user: User, id: Int, status: Status) -> FitRow {
 }
 
 fn FitRow.party(self, user: User) -> Party {
-  if user.staff is not none { return :officer }
-  if @history.proposed_by == access.account_id(user.caller) { :proposer } else { :other }
+  if user.is_officer { return :officer }
+  if @history.proposed_by == user.id { :proposer } else { :other }
 }
 
 fn show_fit(_: User, edit tx: Tx, id: Int) -> Fit {

@@ -8,14 +8,14 @@ import server/owned
 import server/row
 import server/row_ids { Id }
 import server/verbs { Verbs }
-import ./access { Fragments, Licensed, User }
+import ./access { Bearer, Fragments, Licensed, User }
 import ./attribution { Attribution, Material, Year }
 import ./find_spots { FindSpot }
 import ./register
 
 const max_fragments_per_searcher = 50_000
 
-pub fn add_routes(edit router: http.Router<Text>) {
+pub fn add_routes(edit router: http.Router<Bearer>) {
   router.change("POST /fragments", record_fragment)
   router.query("GET /fragments", list_fragments)
   router.query("GET /fragments/:id", show_fragment)
@@ -86,13 +86,13 @@ fn record_fragment(searcher: Licensed, edit tx: Tx, new: NewFragment) -> Created
   id = row.required(tx.execute_one<Int>("""
     insert into {access.objects_to_regroup()}
       (materials, earliest_year, latest_year, fragment_count, holder_ids)
-    values ({materials}::text[], {earliest_year}, {latest_year}, 1, array[{searcher.id}::bigint])
+    values ({materials}::text[], {earliest_year}, {latest_year}, 1, array[{searcher.user.id}::bigint])
     returning id
     """))
   tx.execute("""
     insert into {own}
       (id, object_id, holder_id, description, materials, earliest_year, latest_year, edge_count)
-    values ({id}, {id}, {searcher.id}, {new.description}, {materials}::text[], {earliest_year},
+    values ({id}, {id}, {searcher.user.id}, {new.description}, {materials}::text[], {earliest_year},
       {latest_year}, {new.edge_count})
     """)
   find_spots.add(edit tx, searcher.user, id, new.find_spot)

@@ -13,7 +13,7 @@ import system
 import server/config
 import server/db { Db, Tx }
 import server/http
-import ./access { Role }
+import ./access { Bearer, Role }
 import ./accounts
 import ./database
 import ./fragments
@@ -30,7 +30,7 @@ claim never uses find_spots.Loaded.shown_to except [fragments.Fragment.shown_to]
 // No route changes a fit's status until its caller has been judged, in the same transaction.
 claim before access.fits_to_decide inside db.change { fits.find_to_decide returned _ }
 
-fn add_routes(edit router: http.Router<Text>) {
+fn add_routes(edit router: http.Router<Bearer>) {
   accounts.add_routes(edit router)
   fragments.add_routes(edit router)
   find_spots.add_routes(edit router)

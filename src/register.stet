@@ -78,7 +78,7 @@ pub fn check_join(edit tx: Tx, joint: Joint) { _ = plan_join(edit tx, joint) }
 
 // Call this before the fit is marked as confirmed, or it will find that its own edges are taken.
 pub fn join(edit tx: Tx, officer: User, joint: Joint) {
-  proved require officer.staff is not none
+  proved require officer.is_officer
 
   (sides, joined) = plan_join(edit tx, joint)
   save_object(edit tx, joined, sides.pieces)
@@ -89,7 +89,7 @@ pub fn join(edit tx: Tx, officer: User, joint: Joint) {
 
 // Call this after the fit has stopped being confirmed.
 pub fn separate(edit tx: Tx, officer: User, joint: Joint) {
-  proved require officer.staff is not none
+  proved require officer.is_officer
 
   whole = load_objects_of(edit tx, [joint.first.fragment_id])
   for part in splitting.split(whole.pieces, whole.confirmed) {
