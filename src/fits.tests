@@ -192,11 +192,14 @@ test "a searcher may propose 100,000 fits, counting those that are closed" {
   with_server(() => {
     (ann, bo) = (scene.add_searcher("ann"), scene.add_searcher("bo"))
     (rim, base) = (scene.record(ann), scene.record(bo))
-    scene.execute("""
-      insert into fit
-        (first_fragment_id, first_edge, second_fragment_id, second_edge, status, proposed_by)
-      select 1, 1, 2, 1, 'withdrawn', 2 from generate_series(1, 99999)
-      """)
+    for count in scene.batches(99_999) {
+      scene.execute("""
+        insert into fit
+          (first_fragment_id, first_edge, second_fragment_id, second_edge, status, proposed_by)
+        select 1, 1, 2, 1, 'withdrawn', 2 from generate_series(1, {count}::int)
+        """)
+    }
+
     expect scene.propose(ann, (rim, 1), (base, 1)).status() == 201
     expect scene.propose(ann, (rim, 2), (base, 2)).text_at("code") == "over_quota"
     expect scene.propose(bo, (rim, 2), (base, 2)).status() == 201

@@ -102,12 +102,15 @@ test "a searcher may record 50,000 fragments" {
   set_time_limit(5m)
   with_server(() => {
     (ann, bo) = (scene.add_searcher("ann"), scene.add_searcher("bo"))
-    scene.execute("""
-      with added as (
-        insert into object (materials, earliest_year, latest_year, fragment_count, holder_ids)
-        select array['jet'], 0, 0, 1, array[2] from generate_series(1, 49999) returning *)
-      insert into fragment select id, id, 2, '', materials, 0, 0, 1 from added
-      """)
+    for count in scene.batches(49_999) {
+      scene.execute("""
+        with added as (
+          insert into object (materials, earliest_year, latest_year, fragment_count, holder_ids)
+          select array['jet'], 0, 0, 1, array[2] from generate_series(1, {count}::int) returning *)
+        insert into fragment select id, id, 2, '', materials, 0, 0, 1 from added
+        """)
+    }
+
     expect ann.post("/fragments", scene.fragment()).status() == 201
     expect ann.post("/fragments", scene.fragment()).text_at("code") == "over_quota"
     expect bo.post("/fragments", scene.fragment()).status() == 201

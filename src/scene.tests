@@ -98,3 +98,9 @@ pub fn withdraw(client: TestClient, fit_id: Int) -> Reply {
 pub fn execute(statement: sql.Statement) {
   with db.Pool = db.new_pool(), db.Db = test_db.of_scene() { _ = db.execute(statement) }
 }
+
+// Divides a number of rows among statements that are each well within the test database's timeout.
+pub fn batches(rows: Size) -> List<Int> {
+  size = 2500
+  List.filled_by(rows.ceil_div(size), at => min(size, rows - at * size))
+}
