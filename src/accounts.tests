@@ -25,6 +25,18 @@ test "only an officer hands out tokens, and a new token ends the last one" {
   })
 }
 
+test "no token is issued for the first officer, since it couldn't end ADMIN_TOKEN" {
+  with_server(() => {
+    flo = scene.add_account("flo", "officer")
+    for caller in [flo, officer()] {
+      reply = caller.post("/accounts/1/token", "")
+      expect reply.status() == 409 and reply.text_at("code") == "token_is_a_setting"
+    }
+
+    expect officer().get("/me").int_at("id") == 1
+  })
+}
+
 // Replaces the account's token half a second after the request has begun.
 fn with_token_replaced_during(account_id: Int, request: fn() -> Reply) -> Reply {
   (reply, _) = tasks.all(request, () => {
