@@ -190,6 +190,15 @@ pub Migrations is db.Schema {
           from fragment side where side.id in (old.first_fragment_id, old.second_fragment_id))
         """,
     ),
+    // An account has one token. The first officer's is ADMIN_TOKEN, so none is stored for it.
+    db.step(
+      "admin_has_no_stored_token",
+      """
+        update account set token_hash = null where id = 1;
+        alter table account
+          add constraint admin_has_no_stored_token check (id <> 1 or token_hash is null)
+        """,
+    ),
   ]
 }
 

@@ -160,3 +160,21 @@ test "the rules about objects can be added to a register that's in use" {
     expect scene.withdraw(scene.officer(), 1).status() == 200 and scene.object_ids() == [1, 2]
   })
 }
+
+test "the database refuses a second token for the first officer" {
+  with_server(() => {
+    expect is_refused_by("admin_has_no_stored_token", "update account set token_hash = 'hash'")
+  })
+}
+
+test "a token that an earlier release issued for the first officer is ended, and no other" {
+  rows: Sql = """
+    update account set token_hash = sha256('the second token of the admin');
+    insert into account (name, role, token_hash) values ('flo', 'officer', sha256('the token of flo'))
+    """
+  test_db.run(main.main, Migrations.steps[..19], inserts: [rows], () => {
+    expect scene.with_token("admin", "the second token of the admin").get("/me").status() == 401
+    expect scene.with_token("flo", "the token of flo").get("/me").int_at("id") == 2
+    expect scene.officer().get("/me").int_at("id") == 1
+  })
+}
