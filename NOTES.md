@@ -16,11 +16,12 @@
 5. Nobody but me and the finds officers learns my private find spot, whatever my fragment is joined to.
 6. Only a finds officer confirms a fit, or undoes a confirmed one.
 7. The list of shared objects has every object whose pieces are held by several people, and no other.
-8. A token that has been replaced is refused, even in a request that was still arriving.
+8. An account has at most one token. One that has been replaced is refused, even in a request that was still arriving.
 
 ## Other rules
 - Everyone who is signed in sees all fragments, fits, objects and names. Only its searcher and the officers see a licence.
 - A find spot is free text, and is private unless `is_public` is sent as true. A description is never private.
+- The first officer's only token is ADMIN_TOKEN. To replace it, change the setting and restart every copy of the server.
 - A licence lasts to the end of its last day, in UTC. Without one a searcher can't record or propose, but can still read, correct their fragments, hide a find spot and withdraw a proposal. Their waiting proposals can still be confirmed.
 - An officer can't have a licence, so no account both proposes a fit and confirms it.
 - A date range includes both its years, so one year in common is enough. Years run from -1,000,000 to 9999, and those BC are negative.

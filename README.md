@@ -39,7 +39,7 @@ Ann and Bo each find a piece of the same jug:
 | Route | Who | What it does |
 |-|-|-|
 | `POST /accounts` | An officer | Adds a `searcher` or an `officer` |
-| `POST /accounts/:id/token` | An officer | Issues a token, which ends the last one |
+| `POST /accounts/:id/token` | An officer | Issues a token, which ends the last one. Account 1's is ADMIN_TOKEN, so it gets 409 |
 | `PUT /accounts/:id/licence` | An officer | Records or renews a licence. A past date revokes it |
 | `GET /me`, `/accounts`, `/accounts/:id` | Any account | Shows names and roles |
 | `POST /fragments` | A licensed searcher | Records a fragment, whose edges are numbered from 1 to `edge_count` |

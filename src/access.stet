@@ -21,7 +21,7 @@ pub Role is Json
 pub Role is Row
 
 // The first migration adds this account, which is an officer's.
-const admin_id = 1
+pub const admin_id = 1
 
 // Who sent a request, as of when its headers arrived. ADMIN_TOKEN has no hash.
 pub type Bearer { id: Int, token_hash: [u8; 32]? }
