@@ -29,6 +29,7 @@ claim never uses find_spots.Loaded.shown_to except [fragments.Fragment.shown_to]
 
 // No route changes a fit's status until its caller has been judged, in the same transaction.
 claim before access.fits_to_decide inside db.change { fits.find_to_decide returned _ }
+claim never uses access.own_fits except [fits.propose]
 
 fn add_routes(edit router: http.Router<Bearer>) {
   accounts.add_routes(edit router)
