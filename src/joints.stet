@@ -66,6 +66,7 @@ pub fn join(pieces: [Piece], confirmed: [Joint], joint: Joint) -> Object fails R
       and joint.first.fragment_id != joint.second.fragment_id
       and joint.first.is_on(pieces)
       and joint.second.is_on(pieces)
+      and joint.first.partners(confirmed) + joint.second.partners(confirmed) == 0
   }
 
   // A fit is only refused for a reason that's true.
