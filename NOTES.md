@@ -5,8 +5,10 @@
 - **Who may see a private find spot?** We took it to be the fragment's holder and the finds officers. Holding another piece of the same object gives no right to it.
 - **Can a fragment change hands?** The spec has no gift or sale, so whoever records a fragment holds it for good.
 - **Who may propose a fit?** A licensed searcher who holds at least one of its two fragments. The other holder isn't asked.
-- **Who manages accounts?** Any finds officer, so officers are fully trusted: one can issue a token for any account, and act as its owner.
+- **Who manages accounts?** Any finds officer, so officers are fully trusted: one can issue a token for any account but the first officer's, and act as its owner. An account can't be removed or demoted, so to shut someone out, replace their token, and those of any accounts that they added or issued one for.
 - **Who may withdraw a confirmed fit?** Only a finds officer, since it took one to confirm it.
+- **Should an account's rate of writes be limited?** It isn't. Each write with a new `idempotency-key` keeps its reply for a day, which can be 4 KB or more, so even a searcher whose licence has ended can use up disk by repeating a correction. A limit would also slow down a bulk upload.
+- **Is about 100 writes a second enough?** That's what four cores managed. The database's rule confirmed_fit_is_in_one_object makes all writers of fragments and fits take turns to commit. With 32 callers changing the same few objects, up to 3% got 503 and had to try again, and one waited 20 s.
 
 ## What must always hold
 1. A broken edge never has more than one confirmed partner.

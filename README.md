@@ -68,24 +68,26 @@ A refused fit gets 409, with one of these as its `code`: `same_fragment`, `no_su
 - Objects are only joined or split for a caller who is signed in as a finds officer.
 - The only decision that a searcher is allowed is to withdraw a waiting proposal of their own.
 
-Every route that decides a fit is proved to judge its caller first. That it then saves what was judged is only tested, as are loading from the database and signing in.
+Every route that decides a fit is proved to judge its caller first. It's only tested that it then saves what was judged, and that a new proposal is saved as waiting. So are loading from the database and signing in.
 
 **Proved of find spots,** whichever ones the database returns:
 - A fragment that's recorded, corrected, shown or listed only comes with a private find spot if the caller is its holder or a finds officer. Holding another piece of its object isn't enough.
 - Anyone else is shown the same fragment wherever it was found, and none of those four handlers refuses a request once it has read a find spot.
 
-These proofs stop at what each handler returns, and say nothing of timing or panics. They trust the database to say who holds a fragment and which spots are public. They can't see inside SQL, so it's only tested that no list is filtered or sorted by a private spot, and that hiding one is saved.
+These proofs stop at what each handler returns, and say nothing of timing or panics. They trust the database to say who holds a fragment and which spots are public. They can't see inside SQL, so it's only tested that no list is filtered or sorted by a private spot, and that hiding one is saved. It's also only tested that those who may see a spot are shown it.
 
-**Checked by the compiler:** the modules for fits and objects may not use the table of find spots. Only one function uses the access that src/access.stet gives for reading it, and only those four handlers reach that function.
+**Checked by the compiler:** the modules for fits and objects may not use the table of find spots. Only one function uses the access that src/access.stet gives for reading it, and only those four handlers reach that function. No route may take the library's own signed-in callers, which would skip the second look at a token that src/access.stet takes.
 
 **Checked by the database at each commit,** whichever route wrote:
 - An edge has at most one confirmed partner.
 - An object has exactly the materials and years that all its fragments allow, which is at least one of each. It has exactly their holders and their count, and the number of the first.
-- Two fragments are in one object exactly when confirmed fits connect them.
+- Two fragments are in one object exactly when confirmed fits connect them. An object that was saved before this rule was added is only checked when it next changes.
 - A fragment's holder never changes, and a fit is never deleted.
+- The first officer has no token besides ADMIN_TOKEN.
 
 **Only tested:**
 - That no route gives a private find spot away. Every route is tried by the holder of another piece, who has to get the same replies wherever the private one was found. That's done after a join and after a split, for a spot that was always private and for one that was published and then hidden.
 - The query that lists shared objects, and the server as a whole. It's compared with a plain model over random proposals, confirmations, rejections, withdrawals and corrections, by three holders and an officer.
+- That a replaced token is refused, even in a request that was still arriving.
 - Licences and what a searcher can still do without one, the other permissions, quotas and filters.
 - Requests that race, crashes during a join, a split or a correction, and an object of 1,024 fragments on two real copies of the server.
