@@ -1,14 +1,7 @@
 # Notes
 
 ## Open questions
-- **Can a fragment have more than one material?** The spec says "its material", but also "no material in common". A searcher lists each material that the fragment could be, which is usually one.
-- **Who may see a private find spot?** We took it to be the fragment's holder and the finds officers. Holding another piece of the same object gives no right to it.
-- **Can a fragment change hands?** The spec has no gift or sale, so whoever records a fragment holds it for good.
-- **Who may propose a fit?** A licensed searcher who holds at least one of its two fragments. The other holder isn't asked.
-- **Who manages accounts?** Any finds officer, so officers are fully trusted: one can issue a token for any account but the first officer's, and act as its owner. An account can't be removed or demoted, so to shut someone out, replace their token, and those of any accounts that they added or issued one for.
-- **Who may withdraw a confirmed fit?** Only a finds officer, since it took one to confirm it.
-- **Should an account's rate of writes be limited?** It isn't. Each write with a new `idempotency-key` keeps its reply for a day, which can be 4 KB or more, so even a searcher whose licence has ended can use up disk by repeating a correction. A limit would also slow down a bulk upload.
-- **Is about 100 writes a second enough?** That's what four cores managed. The database's rule confirmed_fit_is_in_one_object makes all writers of fragments and fits take turns to commit. With 32 callers changing the same few objects, up to 3% got 503 and had to try again, and one waited 20 s.
+None.
 
 ## What must always hold
 1. A broken edge never has more than one confirmed partner.
@@ -19,12 +12,25 @@
 6. Only a finds officer confirms a fit, or undoes a confirmed one.
 7. The list of shared objects has every object whose pieces are held by several people, and no other.
 8. An account has at most one token. One that has been replaced is refused, even in a request that was still arriving.
+9. An edge's candidates are exactly the other edges that meet these three conditions, after any join, split, correction or measurement. So I'm never offered a fit that the register would refuse, and if your edge is offered for mine, mine is offered for yours.
+   - A fit between the two would be accepted as a proposal now, leaving aside who asks, licences and quotas.
+   - No fit between the same two edges has ever been rejected, or withdrawn after being confirmed.
+   - If both are measured, the gap between their lengths plus the gap between their thicknesses is at most `within_mm`.
+10. Only its holder or an officer changes an edge's measurement, and joining or splitting never does.
 
 ## Other rules
-- Everyone who is signed in sees all fragments, fits, objects and names. Only its searcher and the officers see a licence.
+- A searcher lists each material that a fragment could be, which is usually one.
+- Whoever records a fragment holds it for good.
+- A private find spot is for the fragment's holder and the finds officers. Holding another piece of the same object gives no right to it.
+- A fit is proposed by a licensed searcher who holds at least one of its two fragments. The other holder isn't asked.
+- Only a finds officer withdraws a confirmed fit.
+- Any finds officer manages accounts, so officers are fully trusted: one can issue a token for any account but the first officer's, and act as its owner. An account can't be removed or demoted, so to shut someone out, replace their token, and those of any accounts that they added or issued one for.
+- An account's rate of writes isn't limited, though each write with a new `idempotency-key` keeps its reply for a day.
+- About 100 writes a second is enough. Writers of fragments and fits take turns to commit, so when many change the same few objects, some get 503 and have to try again.
+- Everyone who is signed in sees all fragments, measurements, fits, objects and names. Only its searcher and the officers see a licence.
 - A find spot is free text, and is private unless `is_public` is sent as true. A description is never private.
 - The first officer's only token is ADMIN_TOKEN. To replace it, change the setting and restart every copy of the server.
-- A licence lasts to the end of its last day, in UTC. Without one a searcher can't record or propose, but can still read, correct their fragments, hide a find spot and withdraw a proposal. Their waiting proposals can still be confirmed.
+- A licence lasts to the end of its last day, in UTC. Without one a searcher can't record or propose, but can still read, correct and measure their fragments, hide a find spot and withdraw a proposal. Their waiting proposals can still be confirmed.
 - An officer can't have a licence, so no account both proposes a fit and confirms it.
 - A date range includes both its years, so one year in common is enough. Years run from -1,000,000 to 9999, and those BC are negative.
 - A fragment with no confirmed fit is an object by itself. An object has the number of its first recorded fragment, so after a join the other object's number gets 404.
@@ -35,5 +41,9 @@
 - A rejected or withdrawn fit stays on record and is final. The same edges can be proposed again.
 - Fits' numbers may have gaps, and an object's `holder_ids` are in no set order.
 - A correction is refused if it would leave the object's fragments with no material or year in common. An officer has to withdraw a fit first.
+- An edge starts unmeasured. Its length and thickness are recorded together, in whole millimetres from 1 to 2,000, even once it's fitted. They never refuse or undo a fit.
+- Candidates are the same whoever asks. The smallest difference comes first, and pairs with an unmeasured edge come last. Ties go by fragment number, then edge number.
+- A pair that's left out of the candidates for an earlier fit, or for its measurements, can still be proposed by hand.
+- Among 50,000 fragments of four edges, any page of edges or candidates comes within a second.
 - A fragment can't be deleted, and its number of edges can't be changed.
 - A searcher may record 50,000 fragments and propose 100,000 fits. A fragment has up to 1,000 edges. In characters, a description has up to 2,000, a find spot 500, a name 200 and a licence number 100.
