@@ -43,11 +43,12 @@ pub fn add_searcher(name: Str) -> TestClient {
   searcher
 }
 
-// The body that records a fragment with four edges and a private find spot.
+// The body that records a fragment with a private find spot.
 pub fn fragment(
   materials: [Str] = ["stoneware"],
   earliest_year: Int = 1550,
   latest_year: Int = 1700,
+  edge_count: Int = 4,
 ) -> Text {
   attribution = json.object()
     .put("materials", materials)
@@ -56,7 +57,7 @@ pub fn fragment(
   json
     .object()
     .object("attribution", attribution)
-    .put("edge_count", 4)
+    .put("edge_count", edge_count)
     .object("find_spot", json.object().put("place", "Queenhithe"))
     .finish()
 }
@@ -66,13 +67,25 @@ pub fn record(
   materials: [Str] = ["stoneware"],
   earliest_year: Int = 1550,
   latest_year: Int = 1700,
+  edge_count: Int = 4,
 ) -> Int {
-  searcher.post("/fragments", fragment(materials, earliest_year, latest_year)).int_at("id")
+  body = fragment(materials, earliest_year, latest_year, edge_count)
+  searcher.post("/fragments", body).int_at("id")
 }
 
 // The ids on one page of a list.
 pub fn ids(page: Reply, field: Str = "id") -> List<Int> {
   List.filled_by(page.int_at("items.size"), at => page.int_at("items.{at}.{field}"))
+}
+
+// Every page of a list, whose path has a `?`.
+pub fn pages(client: TestClient, path: Str) -> List<Reply> {
+  var replies: List<Reply> = [client.get(path)]
+  while json.parse(replies[replies.size - 1].body).at("next").opt_text() is some(next) {
+    replies.push(client.get("{path}&after={next}"))
+  }
+
+  replies
 }
 
 // Each side is a fragment's id and an edge's number.
