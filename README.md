@@ -46,7 +46,8 @@ Ann and Bo each find a piece of the same jug:
 | `GET /fragments`, `/fragments/:id` | Any account | Filters by `object_id`, `holder_id`, `material` and `year` |
 | `PATCH /fragments/:id` | Its holder or an officer | Corrects its `description` or `attribution` |
 | `PUT /fragments/:id/find_spot` | Its holder | Corrects, publishes or hides its find spot |
-| `GET /fragments/:id/edges` | Any account | Lists its edges, each with any confirmed `partner` |
+| `GET /fragments/:id/edges` | Any account | Lists its edges, each with any measurement and confirmed `partner` |
+| `PUT`, `DELETE /fragments/:id/edges/:edge` | Its holder or an officer | Records or removes an edge's `length_mm` and `thickness_mm` |
 | `POST /fits` | A licensed holder of either fragment | Proposes a fit |
 | `GET /fits`, `/fits/:id` | Any account | Filters by `status` and `fragment_id` |
 | `POST /fits/:id/confirm`, `/fits/:id/reject` | An officer | Decides a proposal |

@@ -10,6 +10,7 @@ limits src/main.stet
   only src/register may use src/access.fragments_to_regroup
   only src/register, src/fragments may use src/access.objects_to_regroup
   only src/fits may use src/access.fits_to_decide
+  only src/edges may use src/access.measurements_to_change
   nobody may use db.unchecked
 
   // The library's callers go by a token as it was before the request's body arrived. A route has to

@@ -182,6 +182,23 @@ pub fn visible_find_spots(user: User) -> sql.Rows<FindSpots> {
   if user.is_officer { spots } else { spots.where_any(["is_public", is_own_find_spot(user)]) }
 }
 
+// ## Measurements
+
+pub type Measurements {}
+
+Measurements is tables.Shared {
+  name = "measurement"
+  fixed = ["fragment_id", "edge"]
+}
+
+pub fn measurements() -> sql.Rows<Measurements> { Measurements.rows().read_only() }
+
+pub fn measurements_to_change(user: User) -> sql.Writable<Measurements, sql.Everyone> {
+  Measurements.rows().restrict_to(
+    "exists (select 1 from {fragments_to_correct(user)} where fragment.id = measurement.fragment_id)"
+  )
+}
+
 // ## Fits
 
 pub type Fits {}

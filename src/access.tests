@@ -13,6 +13,8 @@ fn set_up_searcher(name: Str) -> Customer {
   id = searcher.get("/me").int_at("id")
   (rim, base) = (scene.record(searcher), scene.record(neighbour))
   _ = neighbour.put("/fragments/{base}/find_spot", `{"place":"Wapping Old Stairs"}`)
+  _ = scene.measure(searcher, (rim, 1), 40, 6)
+  _ = scene.measure(neighbour, (base, 1), 42, 7)
   _ = scene.join(searcher, (rim, 1), (base, 1))
   _ = scene.propose(searcher, (rim, 2), (base, 2))
   _ = scene.propose(neighbour, (rim, 3), (base, 3))
@@ -29,6 +31,10 @@ fn set_up_searcher(name: Str) -> Customer {
       (
         [searcher],
         "select * from fragment join find_spot on fragment_id = id where holder_id <> {id}",
+      ),
+      (
+        [searcher],
+        "select measurement.* from measurement join fragment on id = fragment_id where holder_id <> {id}",
       ),
       ([searcher], "select * from fit where (proposed_by <> {id} or status = 'confirmed')"),
     ],

@@ -199,6 +199,19 @@ pub Migrations is db.Schema {
           add constraint admin_has_no_stored_token check (id <> 1 or token_hash is null)
         """,
     ),
+    // An edge that's unmeasured has no row. Nothing else depends on this table, so an older build
+    // can serve beside it.
+    db.step(
+      "create_measurement",
+      """
+        create table measurement (
+          fragment_id bigint not null references fragment,
+          edge bigint not null,
+          length_mm bigint not null check (length_mm between 1 and 2000),
+          thickness_mm bigint not null check (thickness_mm between 1 and 2000),
+          primary key (fragment_id, edge))
+        """,
+    ).ignorable(),
   ]
 }
 

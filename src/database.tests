@@ -178,3 +178,16 @@ test "a token that an earlier release issued for the first officer is ended, and
     expect scene.officer().get("/me").int_at("id") == 1
   })
 }
+
+test "edges that were recorded before measurements start unmeasured, and can be measured" {
+  rows: Sql = """
+    insert into account (name, role) values ('ann', 'searcher');
+    with added as (insert into object values (1, array['jet'], 0, 9, 1, array[2]))
+    insert into fragment values (1, 1, 2, '', array['jet'], 0, 9, 2)
+    """
+  test_db.run(main.main, Migrations.steps[..20], inserts: [rows], () => {
+    expect scene.measure(scene.officer(), (1, 2), 40, 6).status() == 204
+    expect scene.officer().get("/fragments/1/edges").json_at("items")
+      == `[{"edge":1},{"edge":2,"length_mm":40,"thickness_mm":6}]`
+  })
+}

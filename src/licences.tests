@@ -35,6 +35,17 @@ test "a searcher whose licence has ended can still correct a fragment" {
   })
 }
 
+test "a searcher whose licence has ended can still measure an edge" {
+  ending = each(Ending.all)
+  with_server(() => {
+    ann = former_searcher(ending)
+    expect scene.measure(ann, (1, 1), 40, 6).status() == 204
+    expect ann.get("/fragments/1/edges").int_at("items.0.length_mm") == 40
+    expect ann.delete("/fragments/1/edges/1").status() == 204
+    expect not ann.get("/fragments/1/edges").contains("length_mm")
+  })
+}
+
 test "a searcher whose licence has ended can still withdraw a proposal" {
   ending = each(Ending.all)
   with_server(() => {

@@ -93,6 +93,11 @@ pub fn propose(searcher: TestClient, first: (Int, Int), second: (Int, Int)) -> R
   searcher.post("/fits", json.encode(samples.joint(first, second)))
 }
 
+pub fn measure(client: TestClient, edge: (Int, Int), length_mm: Int, thickness_mm: Int) -> Reply {
+  body = json.object().put("length_mm", length_mm).put("thickness_mm", thickness_mm)
+  client.put("/fragments/{edge.0}/edges/{edge.1}", body.finish())
+}
+
 pub fn confirm(fit_id: Int) -> Reply { officer().post("/fits/{fit_id}/confirm", "") }
 
 // Proposes a fit and has it confirmed. Returns its id.
