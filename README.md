@@ -48,6 +48,7 @@ Ann and Bo each find a piece of the same jug:
 | `PUT /fragments/:id/find_spot` | Its holder | Corrects, publishes or hides its find spot |
 | `GET /fragments/:id/edges` | Any account | Lists its edges, each with any measurement and confirmed `partner` |
 | `PUT`, `DELETE /fragments/:id/edges/:edge` | Its holder or an officer | Records or removes an edge's `length_mm` and `thickness_mm` |
+| `GET /fragments/:id/edges/:edge/candidates` | Any account | Lists its possible partners, likeliest first. An edge that has a partner gets 409 `edge_taken` |
 | `POST /fits` | A licensed holder of either fragment | Proposes a fit |
 | `GET /fits`, `/fits/:id` | Any account | Filters by `status` and `fragment_id` |
 | `POST /fits/:id/confirm`, `/fits/:id/reject` | An officer | Decides a proposal |
@@ -56,6 +57,8 @@ Ann and Bo each find a piece of the same jug:
 | `GET /healthz` | Anyone | Says whether the server is ready |
 
 A list has up to 100 `items`, or `limit`. Pass its `next` as `after` for the following page. src/attribution.stet lists the materials.
+
+A candidate is an edge with which a fit could be proposed now, unless that fit has been rejected, or withdrawn after being confirmed. If both are measured, `difference_mm` is the gap between their lengths plus the gap between their thicknesses, and it's at most `within_mm`, which is 5 unless given and can be 0 to 4,000. `joined_attribution` is what the resulting object would have.
 
 A refused fit gets 409, with one of these as its `code`: `same_fragment`, `no_such_edge`, `edge_taken`, `no_common_material`, `no_common_date`, `already_proposed`, `wrong_status` or `over_quota`.
 

@@ -18,6 +18,8 @@ fn set_up_searcher(name: Str) -> Customer {
   _ = scene.join(searcher, (rim, 1), (base, 1))
   _ = scene.propose(searcher, (rim, 2), (base, 2))
   _ = scene.propose(neighbour, (rim, 3), (base, 3))
+  candidates = "/fragments/{rim}/edges/4/candidates?limit=1"
+  _ = searcher.get("{candidates}&after={searcher.get(candidates).text_at("next")}")
   Customer {
     people: [scene.add_account("{name}'s officer", "officer"), searcher],
     refused: [

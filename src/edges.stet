@@ -21,7 +21,7 @@ type Millimetres = Int where 1 <= it <= 2000
 data Measurement is Json { length_mm: Millimetres, thickness_mm: Millimetres }
 
 // Returns the edge's fragment, or fails with 404 if there's no such edge.
-fn find_piece(edit tx: Tx, edge: Edge) -> Piece {
+pub fn find_piece(edit tx: Tx, edge: Edge) -> Piece {
   piece = error.found(tx.find<Piece>(access.fragments(), edge.fragment_id))
   if not (1 <= edge.number <= piece.edge_count) { fail error.not_found() }
   piece
@@ -60,10 +60,10 @@ fn remove_measurement(user: User, edit tx: Tx, id: Int, edge: Int) {
 }
 
 // A fit as one of its two edges sees it.
-data Side is Row { fragment_id: Int, edge: Int, other_fragment_id: Int, other_edge: Int }
+pub data Side is Row { fragment_id: Int, edge: Int, other_fragment_id: Int, other_edge: Int }
 
 // A fit is stored one way round, so each gives two of these.
-fn sides_of(fits: sql.Rows<access.Fits>) -> sql.Rows<Side> {
+pub fn sides_of(fits: sql.Rows<access.Fits>) -> sql.Rows<Side> {
   """
     select first_fragment_id as fragment_id, first_edge as edge,
       second_fragment_id as other_fragment_id, second_edge as other_edge
@@ -73,7 +73,7 @@ fn sides_of(fits: sql.Rows<access.Fits>) -> sql.Rows<Side> {
     """
 }
 
-fn confirmed_sides() -> sql.Rows<Side> { sides_of(access.fits().where("status = 'confirmed'")) }
+pub fn confirmed_sides() -> sql.Rows<Side> { sides_of(access.fits().where("status = 'confirmed'")) }
 
 data EdgeRow is Row {
   edge: Int,

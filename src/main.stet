@@ -2,7 +2,7 @@
 // number of copies can share the database. NOTES.md lists the rules that must always hold.
 //
 // - attribution, objects, joints, splitting, fit_status and licences are the rules, with no I/O.
-// - accounts, fragments, find_spots, edges, fits and catalogue have the routes.
+// - accounts, fragments, find_spots, edges, candidates, fits and catalogue have the routes.
 // - register loads and saves objects, access says who reaches which rows, and database has the
 //   tables.
 
@@ -19,6 +19,7 @@ import ./database
 import ./fragments
 import ./find_spots
 import ./edges
+import ./candidates
 import ./fits
 import ./catalogue
 
@@ -37,6 +38,7 @@ fn add_routes(edit router: http.Router<Bearer>) {
   fragments.add_routes(edit router)
   find_spots.add_routes(edit router)
   edges.add_routes(edit router)
+  candidates.add_routes(edit router)
   fits.add_routes(edit router)
   catalogue.add_routes(edit router)
   router.health("/healthz", () => true)
