@@ -53,6 +53,8 @@ fn Comparison.send(self, caller: Int, action: Action) -> Reply {
     :decide(id, decision) => client.post("/fits/{@fit_ids[id - 1]}/{decision}", "")
     :correct(id, attribution) =>
       client.patch("/fragments/{id}", json.object().put("attribution", attribution).finish())
+    :measure(side, some(new)) => scene.measure(client, side, new.length_mm, new.thickness_mm)
+    :measure(side, none) => client.delete("/fragments/{side.0}/edges/{side.1}")
   }
 }
 
@@ -90,6 +92,28 @@ fn Comparison.expect_same_state(self) {
     == List.filled_by(@register.finds.size, at => @register.joined_to(at + 1)[0])
   expect items<ListedFit>(officer().get("/fits")).map(fit => fit.status)
     == @register.fits.map(fit => fit.status)
+}
+
+// Returns the edges that the server offers for this one.
+fn Comparison.expect_same_candidates(
+  self,
+  side: (Int, Int),
+  within_mm: Int,
+  limit: Int,
+) -> List<(Int, Int)> {
+  path = "/fragments/{side.0}/edges/{side.1}/candidates?within_mm={within_mm}&limit={limit}"
+  if @register.partner_of(side) is not none {
+    expect officer().get(path).text_at("code") == "edge_taken"
+    return []
+  }
+
+  listed = scene.pages(officer(), path).flat_map(page => items<model.Candidate>(page))
+  expect listed == @register.candidates(side, within_mm)
+  listed.map(candidate => (candidate.fragment_id, candidate.edge))
+}
+
+fn Comparison.expect_same_edges(self, id: Int) {
+  expect items<model.ListedEdge>(officer().get("/fragments/{id}/edges")) == @register.edges_of(id)
 }
 
 type FindId = Int where 1 <= it <= 6
@@ -159,11 +183,23 @@ fn random_action(edit rng: Rng, register: Register) -> (Int, Action) {
   }
 }
 
+// These are close together, so that there are ties, and differences on each side of a limit.
+fn random_measuring(edit rng: Rng) -> (Int, Action) {
+  side = random_side(edit rng)
+  measurement = model.Measurement { length_mm: 40 + rng.below(6), thickness_mm: 5 + rng.below(3) }
+  (finds[side.0 - 1].holder_id, :measure(side, if rng.chance(0.8) { measurement } else { none }))
+}
+
 // Returns callers and their actions. Some are taken by just anyone.
 fn random_history(seed: u64) -> List<(Int, Action)> {
   var rng = random.new(seed), register = Register { finds }, history = List<(Int, Action)>()
-  for _ in 0..80 {
-    (entitled, action) = random_action(edit rng, register)
+  for step in 0..120 {
+    (entitled, action) = if step % 3 == 0 {
+      random_measuring(edit rng)
+    } else {
+      random_action(edit rng, register)
+    }
+
     caller = if rng.chance(0.15) { 1 + rng.below(4) } else { entitled }
     _ = register.apply(caller, action)
     history.push((caller, action))
@@ -179,6 +215,46 @@ test "the server agrees with the model after each step of a random history" (see
     for (caller, action) in random_history(seed) {
       _ = both.act(caller, action)
       both.expect_same_state()
+    }
+  })
+}
+
+test "edges and candidates agree with the model throughout a random history" (seed: u64) {
+  set_time_limit(5m)
+  with_server(() => {
+    var both = Comparison(), rng = random.new(seed)
+    for step, (caller, action) in random_history(seed) {
+      _ = both.act(caller, action)
+      side = pick(edit rng, both.register.sides())
+      both.expect_same_edges(side.0)
+      _ = both.expect_same_candidates(side, rng.below(7), pick(edit rng, [3, 100]))
+      if step % 40 == 39 { both.expect_mutual_offers(rng.below(7)) }
+    }
+  })
+}
+
+// If your edge is offered for mine, mine is offered for yours.
+fn Comparison.expect_mutual_offers(self, within_mm: Int) {
+  offers = @register.sides().flat_map(side => {
+    @expect_same_candidates(side, within_mm, 100).map(other => (side, other))
+  })
+
+  expect offers.all(((mine, yours)) => offers.has((yours, mine)))
+}
+
+test "the server accepts a proposal of each fit that it offers" (seed: u64) {
+  set_time_limit(5m)
+  with_server(() => {
+    var both = Comparison(), rng = random.new(seed)
+    for (caller, action) in random_history(seed) { _ = both.act(caller, action) }
+    for _ in 0..3 {
+      side = pick(edit rng, both.register.sides())
+      for other in both.expect_same_candidates(side, 4000, 100) {
+        expect both.act(finds[side.0 - 1].holder_id, :propose(Edges { one: side, other }))
+          == :created
+      }
+
+      expect both.expect_same_candidates(side, 4000, 100).is_empty()
     }
   })
 }

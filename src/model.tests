@@ -1,5 +1,5 @@
 // A slow, plain register that's written from SPEC.md and NOTES.md, and shares no code with the
-// server. It keeps only fragments and fits, and works out the objects afresh each time.
+// server. It keeps only fragments, fits and measurements, and works out the rest afresh each time.
 import json { Json }
 
 pub const officer_id = 1
@@ -11,7 +11,8 @@ pub data Find { holder_id: Int, attribution: Attribution }
 pub data Edges { one: (Int, Int), other: (Int, Int) }
 pub type Status = proposed | confirmed | rejected | withdrawn
 pub Status is Json
-pub data Fit { edges: Edges, proposed_by: Int, status: Status }
+pub data Fit { edges: Edges, proposed_by: Int, status: Status, is_disproved: Bool = false }
+pub data Measurement { length_mm: Int, thickness_mm: Int }
 
 pub data Object is Json {
   id: Int,
@@ -20,17 +21,33 @@ pub data Object is Json {
   holder_ids: List<Int>,
 }
 
+pub data Partner is Json { fragment_id: Int, edge: Int }
+pub data ListedEdge is Json { edge: Int, length_mm: Int?, thickness_mm: Int?, partner: Partner? }
+
+pub data Candidate is Json {
+  fragment_id: Int,
+  edge: Int,
+  object_id: Int,
+  holder_id: Int,
+  length_mm: Int?,
+  thickness_mm: Int?,
+  difference_mm: Int?,
+  joined_attribution: Attribution,
+}
+
 pub type Decision = confirm | reject | withdraw
 
 pub type Action =
   | propose(Edges)
   | decide(fit_id: Int, decision: Decision)
   | correct(find_id: Int, attribution: Attribution)
+  | measure(side: (Int, Int), measurement: Measurement?)
 
 // A 403 or a 409 has the name of the server's code for it.
 pub table Outcome    | status: Int {
   changed            | 200
   created            | 201
+  measured           | 204
   not_licensed       | 403
   not_a_holder       | 403
   not_an_officer     | 403
@@ -49,7 +66,11 @@ pub const materials: List<Text> = ["bone", "antler", "ivory"]
 const years: List<Int> = List.filled_by(10, year => year)
 
 // Finds and fits are numbered from 1.
-pub data Register { finds: List<Find>, fits: List<Fit> = [] }
+pub data Register {
+  finds: List<Find>,
+  fits: List<Fit> = [],
+  measurements: Map<(Int, Int), Measurement> = Map(),
+}
 
 // ## What it shows
 
@@ -82,18 +103,80 @@ fn Register.common_years(self, ids: [Int]) -> List<Int> {
   years.filter(year => attributions.all(one => one.earliest_year <= year <= one.latest_year))
 }
 
+fn Register.common_attribution(self, ids: [Int]) -> Attribution {
+  common = @common_years(ids)
+  Attribution {
+    materials: @common_materials(ids),
+    earliest_year: common[0],
+    latest_year: common[common.size - 1],
+  }
+}
+
 pub fn Register.objects(self) -> List<Object> {
   Set.of(List.filled_by(@finds.size, at => @joined_to(at + 1))).keys().map(ids => {
-    common = @common_years(ids)
-    attribution = Attribution {
-      materials: @common_materials(ids),
-      earliest_year: common[0],
-      latest_year: common[common.size - 1],
-    }
-
+    attribution = @common_attribution(ids)
     holder_ids = Set.of(ids.map(id => @finds[id - 1].holder_id)).keys().sorted()
     Object { id: ids[0], attribution, fragment_count: ids.size, holder_ids }
   })
+}
+
+pub fn Register.sides(self) -> List<(Int, Int)> {
+  List.filled_by(4 * @finds.size, at => (1 + at / 4, 1 + at % 4))
+}
+
+pub fn Register.partner_of(self, side: (Int, Int)) -> Partner? {
+  fit = try @confirmed().first_where(edges => edges.one == side or edges.other == side)
+  (fragment_id, edge) = if fit.one == side { fit.other } else { fit.one }
+  Partner { fragment_id, edge }
+}
+
+pub fn Register.edges_of(self, id: Int) -> List<ListedEdge> {
+  @sides().filter(side => side.0 == id).map(side => {
+    measured = @measurements.get(side)
+    ListedEdge {
+      edge: side.1,
+      length_mm: measured?.length_mm,
+      thickness_mm: measured?.thickness_mm,
+      partner: @partner_of(side),
+    }
+  })
+}
+
+fn Register.difference(self, edges: Edges) -> Int? {
+  (one, other) = (try @measurements.get(edges.one), try @measurements.get(edges.other))
+  (one.length_mm - other.length_mm).abs() + (one.thickness_mm - other.thickness_mm).abs()
+}
+
+// Finds out whether the other edge is a candidate by proposing and confirming the fit on a copy.
+fn Register.candidate(self, edges: Edges, within_mm: Int) -> Candidate? {
+  var draft = copy self
+  if draft.propose(@finds[edges.one.0 - 1].holder_id, edges) != :created { return none }
+  sides = Set.of([edges.one, edges.other])
+  if @fits.any(fit => fit.is_disproved and Set.of([fit.edges.one, fit.edges.other]) == sides) {
+    return none
+  }
+
+  difference_mm = @difference(edges)
+  if difference_mm is some(gap) and gap > within_mm { return none }
+
+  _ = draft.decide(officer_id, draft.fits.size, :confirm)
+  (fragment_id, edge) = edges.other
+  measured = @measurements.get(edges.other)
+  Candidate {
+    fragment_id,
+    edge,
+    object_id: @joined_to(fragment_id)[0],
+    holder_id: @finds[fragment_id - 1].holder_id,
+    length_mm: measured?.length_mm,
+    thickness_mm: measured?.thickness_mm,
+    difference_mm,
+    joined_attribution: draft.common_attribution(draft.joined_to(fragment_id)),
+  }
+}
+
+pub fn Register.candidates(self, side: (Int, Int), within_mm: Int) -> List<Candidate> {
+  found = @sides().filter_map(other => @candidate(Edges { one: side, other }, within_mm))
+  found.sorted_by(one => (one.difference_mm else Int.max_value(), one.fragment_id, one.edge))
 }
 
 // ## How it changes
@@ -105,6 +188,7 @@ pub fn Register.apply(edit self, caller: Int, action: Action) -> Outcome {
     :propose(edges) => draft.propose(caller, edges)
     :decide(id, decision) => draft.decide(caller, id, decision)
     :correct(id, attribution) => draft.correct(caller, id, attribution)
+    :measure(side, measurement) => draft.measure(caller, side, measurement)
   }
 
   if outcome.status < 400 { self = draft }
@@ -156,6 +240,7 @@ fn Register.decide(edit self, caller: Int, id: Int, decision: Decision) -> Outco
   }
 
   if decision == :confirm and @obstacle_to(fit.edges) is some(refusal) { return refusal }
+  @fits[id - 1].is_disproved = decision == :reject or fit.status == :confirmed
   @fits[id - 1].status = status
   :changed
 }
@@ -164,4 +249,17 @@ fn Register.correct(edit self, caller: Int, id: Int, attribution: Attribution) -
   if caller != officer_id and caller != @finds[id - 1].holder_id { return :not_found }
   @finds[id - 1].attribution = attribution
   @clash_in_object_of(id) else :changed
+}
+
+fn Register.measure(
+  edit self,
+  caller: Int,
+  side: (Int, Int),
+  measurement: Measurement?,
+) -> Outcome {
+  if not @sides().has(side) { return :not_found }
+  if caller != officer_id and caller != @finds[side.0 - 1].holder_id { return :not_found }
+  @measurements.retain((measured, _) => measured != side)
+  if measurement is some(new) { @measurements[side] = new }
+  :measured
 }
