@@ -8,7 +8,7 @@ import server/owned
 import server/row
 import server/verbs { Verbs }
 import ./access { Bearer, User }
-import ./attribution { Attribution }
+import ./attribution { Attribution, Material }
 import ./edges
 import ./joints { Edge }
 
@@ -142,6 +142,11 @@ fn ruled_out_for(asked: Asked) -> sql.Rows<RuledOut> {
 }
 
 fn CandidateRow.shown(self, asked: Asked) -> Candidate {
+  claim every material: Material, year: Int {
+    result.joined_attribution.allows(material, year)
+      == (asked.attribution.allows(material, year) and @attribution.allows(material, year))
+  }
+
   // An object lists its materials in its first fragment's order.
   joined = if asked.object_id <= @object_id {
     asked.attribution.narrowed_by(@attribution)

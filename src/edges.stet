@@ -29,6 +29,9 @@ pub fn find_piece(edit tx: Tx, edge: Edge) -> Piece {
 
 // Returns the edge's fragment if the user may measure it, which takes no licence.
 fn find_to_measure(edit tx: Tx, user: User, edge: Edge) -> Piece {
+  claim if succeeds { user.is_officer or user.id == result.holder_id }
+  claim if succeeds { 1 <= edge.number <= result.edge_count }
+
   piece = find_piece(edit tx, edge)
   if not user.is_officer and user.id != piece.holder_id { fail error.not_found() }
   piece

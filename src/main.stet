@@ -33,6 +33,13 @@ claim never uses find_spots.Loaded.shown_to except [fragments.Fragment.shown_to]
 claim before access.fits_to_decide inside db.change { fits.find_to_decide returned _ }
 claim never uses access.own_fits except [fits.propose]
 
+// No route changes a measurement until its caller has been judged, and no join or split does.
+claim before access.measurements_to_change(user) inside db.change {
+  edges.find_to_measure(_, user, _) returned _
+}
+
+claim never uses access.measurements_to_change except [edges.measure, edges.remove_measurement]
+
 fn add_routes(edit router: http.Router<Bearer>) {
   accounts.add_routes(edit router)
   fragments.add_routes(edit router)
