@@ -16,7 +16,9 @@ pub fn add_routes(edit router: http.Router<Bearer>) {
   router.query("GET /fragments/:id/edges/:edge/candidates", list_candidates)
 }
 
-type Difference = Int where 0 <= it <= 4000
+const max_difference = 4000
+
+type Difference = Int where 0 <= it <= max_difference
 
 data Filter is http.Query { within_mm: Difference = 5 }
 
@@ -64,11 +66,9 @@ fn list_candidates(
 ) -> Page<Candidate> {
   asked = find_free_edge(edit tx, Edge { fragment_id: id, number: edge })
   plan_for_one_pass(edit tx)
-  rows = candidates_for(asked, filter.within_mm)
-
-  // A null sorts last.
-  page = tx.page<CandidateRow>(rows, "difference_mm, fragment_id, edge", paging.page())
-  Page { items: page.items.map(candidate => candidate.shown(asked)), next: page.next }
+  rows = ranked(candidates_for(asked, filter.within_mm))
+  page = tx.page<Ranked>(rows, "never_null, rank, fragment_id, edge", paging.page())
+  Page { items: page.items.map(item => item.candidate.shown(asked)), next: page.next }
 }
 
 fn find_free_edge(edit tx: Tx, edge: Edge) -> Asked {
@@ -125,6 +125,14 @@ fn candidates_for(asked: Asked, within_mm: Difference) -> sql.Rows<CandidateRow>
       where (ruled_out.fragment_id, ruled_out.edge) = (other.fragment_id, other.edge))
     """
   rows.where("difference_mm is null or difference_mm <= {within_mm}")
+}
+
+data Ranked is Row { never_null: Int, rank: Int, candidate: CandidateRow }
+
+// `rank` puts the pairs that can't be compared last. When a page isn't full, `tx.page` searches
+// again for rows whose first sort key is null. With a constant there, Postgres skips that search.
+fn ranked(rows: sql.Rows<CandidateRow>) -> sql.Rows<Ranked> {
+  "select *, 0 as never_null, coalesce(difference_mm, {max_difference + 1}) as rank from {rows}"
 }
 
 data RuledOut is Row { fragment_id: Int, edge: Int }
