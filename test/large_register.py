@@ -1,0 +1,102 @@
+#!/usr/bin/env python3
+"""Checks and times an edge's candidates among 50,000 fragments. It needs psql."""
+import os
+import subprocess
+import time
+
+from service import OFFICER, add_searcher, running, succeed
+
+FRAGMENT_COUNT = 50_000
+
+
+def run_sql(statements):
+    command = ["psql", os.environ["DATABASE_URL"], "-q1", "-v", "ON_ERROR_STOP=1", "-f", "-"]
+    subprocess.run(command, input=statements, text=True, check=True)
+
+
+def fill_register(holder):
+    """Adds fragments of four edges that all agree, numbered from 1.
+
+    Nearly every edge is measured. The first 20,000 fragments are joined in pairs by edge 4, and the
+    very first edge has had a fit with edges 1 and 2 of each of the first 45,000 rejected.
+    """
+    run_sql(f"""
+        -- The rules would take a minute to check this many rows.
+        alter table object disable trigger user;
+        alter table fragment disable trigger user;
+        alter table fit disable trigger user;
+        create temporary table added as
+          select at, 1 + at as id, at < 20000 as is_paired, at < 20000 and at % 2 = 1 as is_second
+          from generate_series(0, {FRAGMENT_COUNT - 1}) at;
+        insert into object
+          select id, array['amber'], 0, 9, 1 + is_paired::int, array[{holder}] from added
+          where not is_second;
+        insert into fragment
+          select id, id - is_second::int, {holder}, repeat(md5(at::text), 50), array['amber'], 0, 9, 4
+          from added;
+        insert into measurement
+          select id, edge, 1 + (at * 4 + edge) * 7 % 1999, 1 + at % 9
+          from added, generate_series(1, 4) edge where edge <> 3 or at % 200 <> 0;
+        insert into fit (first_fragment_id, first_edge, second_fragment_id, second_edge, status, proposed_by)
+          select id - 1, 4, id, 4, 'confirmed', {holder} from added where is_second
+          union all
+          select 1, 1, id, edge, 'rejected', {holder} from added, generate_series(1, 2) edge
+          where at between 1 and 44999;
+        alter table object enable trigger user;
+        alter table fragment enable trigger user;
+        alter table fit enable trigger user
+        """)
+
+
+def expected_candidates(asked, within_mm):
+    """The candidates for one of the first fragment's edges, in the register that fill_register made."""
+
+    def measurement(at, edge):
+        return None if edge == 3 and at % 200 == 0 else (1 + (at * 4 + edge) * 7 % 1999, 1 + at % 9)
+
+    compared, others = [], []
+    for at in range(1, FRAGMENT_COUNT):
+        for edge in range(1, 5):
+            if (edge == 4 and at < 20000) or (asked == 1 and edge <= 2 and at < 45000):
+                continue
+            mine, theirs = measurement(0, asked), measurement(at, edge)
+            if not (mine and theirs):
+                others.append((None, 1 + at, edge))
+            elif (gap := abs(mine[0] - theirs[0]) + abs(mine[1] - theirs[1])) <= within_mm:
+                compared.append((gap, 1 + at, edge))
+    return sorted(compared) + others
+
+
+def get_within_a_second(path):
+    # The machine may be busy with other tests, so one quick answer is enough.
+    for _ in range(5):
+        began = time.monotonic()
+        page = succeed(OFFICER, "GET", path)
+        if (seconds := time.monotonic() - began) < 1:
+            return page
+    raise AssertionError(f"{path} took {seconds:.1f} s")
+
+
+def candidates_come_quickly_from_a_large_register():
+    fill_register(succeed(add_searcher("ed"), "GET", "/me")["id"])
+
+    def compare(asked, within_mm, most_pages):
+        path = f"/fragments/1/edges/{asked}/candidates?within_mm={within_mm}"
+        pages = [get_within_a_second(path)]
+        while pages[-1].get("next") and len(pages) < most_pages:
+            pages.append(get_within_a_second(f"{path}&after={pages[-1]['next']}"))
+        items = [item for page in pages for item in page["items"]]
+        listed = [(item.get("difference_mm"), item["fragment_id"], item["edge"]) for item in items]
+        assert listed == expected_candidates(asked, within_mm)[: 100 * most_pages], path
+
+    # Postgres plans differently before and after it has looked at the new rows.
+    for statements in ["", "analyze object, fragment, measurement, fit"]:
+        run_sql(statements)
+        compare(asked=1, within_mm=4000, most_pages=2)
+        compare(asked=2, within_mm=5, most_pages=10)  # This reaches the unmeasured edges and the end.
+        compare(asked=3, within_mm=5, most_pages=2)
+        assert len(get_within_a_second("/fragments/1/edges")["items"]) == 4
+
+
+with running(copies=1):
+    candidates_come_quickly_from_a_large_register()

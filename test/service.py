@@ -1,0 +1,64 @@
+"""Starts the built server and calls it, for the scripts beside this file."""
+import contextlib
+import http.client
+import json
+import os
+import secrets
+import subprocess
+import time
+
+PORTS = [int(os.environ["PORT"]) + offset for offset in range(2)]
+OFFICER = secrets.token_hex(16)
+
+
+def call(token, method, path, body=None, copy=0):
+    connection = http.client.HTTPConnection("127.0.0.1", PORTS[copy], timeout=60)
+    try:
+        headers = {"Authorization": f"Bearer {token}", "Content-Type": "application/json"}
+        connection.request(method, path, body and json.dumps(body), headers)
+        reply = connection.getresponse()
+        return reply.status, json.loads(reply.read() or "null")
+    finally:
+        connection.close()
+
+
+def succeed(*args, **options):
+    status, reply = call(*args, **options)
+    assert status < 300, (args[1:3], status, reply)
+    return reply
+
+
+def wait_until_ready(copy):
+    for _ in range(600):
+        try:
+            return succeed(OFFICER, "GET", "/me", copy=copy)
+        except ConnectionError:
+            time.sleep(0.1)
+    raise TimeoutError("the server didn't start")
+
+
+def add_searcher(name):
+    account = succeed(OFFICER, "POST", "/accounts", {"name": name, "role": "searcher"})["id"]
+    licence = {"number": "PLA-1", "expires_on": "9999-12-31"}
+    succeed(OFFICER, "PUT", f"/accounts/{account}/licence", licence)
+    return succeed(OFFICER, "POST", f"/accounts/{account}/token")["token"]
+
+
+def start(port):
+    settings = os.environ | {"PORT": str(port), "ADMIN_TOKEN": OFFICER}
+    with open(f"server-{port}.log", "w") as log:
+        return subprocess.Popen([os.environ["PROGRAM"]], env=settings, stdout=log, stderr=log)
+
+
+@contextlib.contextmanager
+def running(copies):
+    servers = [start(port) for port in PORTS[:copies]]
+    try:
+        for copy in range(copies):
+            wait_until_ready(copy)
+        yield
+    finally:
+        for server in servers:
+            server.terminate()
+        for server in servers:
+            server.wait()
