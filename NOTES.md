@@ -1,7 +1,7 @@
 # Notes
 
 ## Open questions
-None.
+- **Must candidates be quick among fragments that have hundreds of edges?** We took it that they needn't. A page takes time in proportion to the edges whose objects agree with the one asked about: about a second for a million, and 7 s for ten million. One searcher could record 50 million, and a page then gets 504 after 30 s. An officer can get such fragments out of the way by correcting their attribution.
 
 ## What must always hold
 1. A broken edge never has more than one confirmed partner.
@@ -42,6 +42,7 @@ None.
 - Fits' numbers may have gaps, and an object's `holder_ids` are in no set order.
 - A correction is refused if it would leave the object's fragments with no material or year in common. An officer has to withdraw a fit first.
 - An edge starts unmeasured. Its length and thickness are recorded together, in whole millimetres from 1 to 2,000, even once it's fitted. They never refuse or undo a fit.
+- A measurement that's out of range gets 400 whoever sends it, even for an edge that doesn't exist.
 - Candidates are the same whoever asks. The smallest difference comes first, and pairs with an unmeasured edge come last. Ties go by fragment number, then edge number.
 - A pair that's left out of the candidates for an earlier fit, or for its measurements, can still be proposed by hand.
 - Among 50,000 fragments of four edges, any page of edges or candidates comes within a second.

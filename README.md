@@ -1,6 +1,6 @@
 # Fragments That Fit Together
 
-A register of river finds, as an HTTP service on Postgres. Licensed searchers record fragments and propose fits between their broken edges. When a finds officer confirms a fit, the fragments become one object with a narrower date, and when the fit is withdrawn they come apart again. NOTES.md has the open questions and the finer rules.
+A register of river finds, as an HTTP service on Postgres. Licensed searchers record fragments and propose fits between their broken edges. When a finds officer confirms a fit, the fragments become one object with a narrower date, and when the fit is withdrawn they come apart again. To help find a fit, edges can be measured, and the register lists each one's possible partners. NOTES.md has the open questions and the finer rules.
 
 ## Running it
 
@@ -27,6 +27,9 @@ Ann and Bo each find a piece of the same jug:
     api $BO POST /fragments '{"description": "Half a medallion", "edge_count": 4,
       "attribution": {"materials": ["stoneware", "earthenware"], "earliest_year": 1620, "latest_year": 1750},
       "find_spot": {"place": "Bankside", "is_public": true}}'
+    api $ANN PUT /fragments/1/edges/2 '{"length_mm": 40, "thickness_mm": 6}'
+    api $BO PUT /fragments/2/edges/4 '{"length_mm": 42, "thickness_mm": 7}'
+    api $BO GET /fragments/2/edges/4/candidates    # Ann's edge 2 first, then her unmeasured ones
     api $BO POST /fits '{"first": {"fragment_id": 1, "edge": 2}, "second": {"fragment_id": 2, "edge": 4}}'
     api $ADMIN_TOKEN POST /fits/1/confirm
 
@@ -81,18 +84,27 @@ Every route that decides a fit is proved to judge its caller first. It's only te
 
 These proofs stop at what each handler returns, and say nothing of timing or panics. They trust the database to say who holds a fragment and which spots are public. They can't see inside SQL, so it's only tested that no list is filtered or sorted by a private spot, and that hiding one is saved. It's also only tested that those who may see a spot are shown it.
 
-**Checked by the compiler:** the modules for fits and objects may not use the table of find spots. Only one function uses the access that src/access.stet gives for reading it, and only those four handlers reach that function. No route may take the library's own signed-in callers, which would skip the second look at a token that src/access.stet takes.
+**Proved of measurements and candidates:**
+- No route changes a measurement until it has found that its caller is a finds officer, or holds the fragment whose edge it checked. That trusts the database to say who holds it. It's only tested that the same edge is then written, and that those who may measure are let in.
+- A candidate's `joined_attribution` has exactly the materials and years that both objects allow, as the database returned them.
+
+Which edges are candidates is decided in SQL, so that's only tested.
+
+**Checked by the compiler:** only the two routes that record and remove a measurement use the access for changing one, so a join or a split can't. The modules for fits and objects may not use the table of find spots. Only one function uses the access that src/access.stet gives for reading it, and only those four handlers reach that function. No route may take the library's own signed-in callers, which would skip the second look at a token that src/access.stet takes.
 
 **Checked by the database at each commit,** whichever route wrote:
 - An edge has at most one confirmed partner.
 - An object has exactly the materials and years that all its fragments allow, which is at least one of each. It has exactly their holders and their count, and the number of the first.
 - Two fragments are in one object exactly when confirmed fits connect them. An object that was saved before this rule was added is only checked when it next changes.
 - A fragment's holder never changes, and a fit is never deleted.
+- A measurement has a length and a thickness, each from 1 to 2,000.
 - The first officer has no token besides ADMIN_TOKEN.
 
 **Only tested:**
 - That no route gives a private find spot away. Every route is tried by the holder of another piece, who has to get the same replies wherever the private one was found. That's done after a join and after a split, for a spot that was always private and for one that was published and then hidden.
-- The query that lists shared objects, and the server as a whole. It's compared with a plain model over random proposals, confirmations, rejections, withdrawals and corrections, by three holders and an officer.
+- The query that lists shared objects, and the server as a whole. It's compared with a plain model over random proposals, confirmations, rejections, withdrawals, corrections and measurements, by three holders and an officer.
+- That an edge's candidates are exactly those that the rules allow, in order and across pages. They're compared with the same model, as are the lists of edges. Offered fits are proposed to see that they're accepted, and each offer has to be made both ways.
+- That a page of candidates comes within a second among 50,000 fragments of four edges. It took 0.3 to 0.6 s on four cores, for one caller at a time. test/large_register.py checks that, and needs psql.
 - That a replaced token is refused, even in a request that was still arriving.
 - Licences and what a searcher can still do without one, the other permissions, quotas and filters.
 - Requests that race, crashes during a join, a split or a correction, and an object of 1,024 fragments on two real copies of the server.
