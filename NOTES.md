@@ -1,22 +1,24 @@
 # Notes
 
 ## Open questions
-- **Must candidates be quick among fragments that have hundreds of edges?** We took it that they needn't. A page takes time in proportion to the edges whose objects agree with the one asked about: about a second for a million, and 7 s for ten million. One searcher could record 50 million, and a page then gets 504 after 30 s. An officer can get such fragments out of the way by correcting their attribution.
+- **Should a search by `place` find other people's private find spots?** The ticket says that it keeps the fragments found there, but all its cases are public. We took it that it mustn't, since anyone could then spell out a private spot a letter at a time, against rule 5. So a searcher's search misses other people's private pieces, and spots are private by default.
 
 ## What must always hold
 1. A broken edge never has more than one confirmed partner.
 2. An object's fragments always have a material and a year in common, and the object shows exactly those that they all allow.
 3. Two fragments are in one object exactly when confirmed fits connect them.
 4. Joining or splitting never changes who holds my fragment.
-5. Nobody but me and the finds officers learns my private find spot, whatever my fragment is joined to.
+5. Nobody but me and the finds officers learns my private find spot, whatever my fragment is joined to. So in anyone else's search by `place`, it matches nothing.
 6. Only a finds officer confirms a fit, or undoes a confirmed one.
 7. The list of shared objects has every object whose pieces are held by several people, and no other.
 8. An account has at most one token. One that has been replaced is refused, even in a request that was still arriving.
-9. An edge's candidates are exactly the other edges that meet these three conditions, after any join, split, correction or measurement. So I'm never offered a fit that the register would refuse, and if your edge is offered for mine, mine is offered for yours.
+9. Unless `place` narrows them, an edge's candidates are exactly the other edges that meet these three conditions, after any join, split, correction or measurement. So I'm never offered a fit that the register would refuse, and if your edge is offered for mine, mine is offered for yours.
    - A fit between the two would be accepted as a proposal now, leaving aside who asks, licences and quotas.
    - No fit between the same two edges has ever been rejected, or withdrawn after being confirmed.
    - If both are measured, the gap between their lengths plus the gap between their thicknesses is at most `within_mm`.
 10. Only its holder or an officer changes an edge's measurement, and joining or splitting never does.
+11. Searching by place only narrows a list. It never adds an item, or changes one, or changes their order.
+12. I'm never given a fragment, or an edge of one, whose find spot doesn't have the text that I asked for.
 
 ## Other rules
 - A searcher lists each material that a fragment could be, which is usually one.
@@ -43,8 +45,12 @@
 - A correction is refused if it would leave the object's fragments with no material or year in common. An officer has to withdraw a fit first.
 - An edge starts unmeasured. Its length and thickness are recorded together, in whole millimetres from 1 to 2,000, even once it's fitted. They never refuse or undo a fit.
 - A measurement that's out of range gets 400 whoever sends it, even for an edge that doesn't exist.
-- Candidates are the same whoever asks. The smallest difference comes first, and pairs with an unmeasured edge come last. Ties go by fragment number, then edge number.
+- Without `place`, candidates are the same whoever asks. The smallest difference comes first, and pairs with an unmeasured edge come last. Ties go by fragment number, then edge number.
 - A pair that's left out of the candidates for an earlier fit, or for its measurements, can still be proposed by hand.
-- Among 50,000 fragments of four edges, any page of edges or candidates comes within a second.
+- A search by `place` looks in the find spots that the caller may see: the public ones, their own, and for an officer all of them. A correction counts at once, and so does hiding a spot.
+- A find spot matches if the text is anywhere in its `place`. A to Z match in either case, every other character matches only itself, and nothing is trimmed. For a candidate, only its own fragment's spot counts.
+- A `place` to search for has 1 to 500 characters and isn't blank. An empty one gets 400, though the other filters take an empty value as left out.
+- Among 50,000 fragments of four edges, any page of fragments, edges or candidates comes within a second, with or without `place`.
+- Candidates needn't be quick among fragments that have hundreds of edges, which is a known limit. A page takes about a second for a million edges whose objects agree with the one asked about, and 7 s for ten million. One searcher could record 50 million, and a page then gets 504 after 30 s. An officer can get such fragments out of the way by correcting their attribution.
 - A fragment can't be deleted, and its number of edges can't be changed.
 - A searcher may record 50,000 fragments and propose 100,000 fits. A fragment has up to 1,000 edges. In characters, a description has up to 2,000, a find spot 500, a name 200 and a licence number 100.
