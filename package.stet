@@ -21,3 +21,4 @@ limits src/main.stet
   // Fits and objects can't reveal a find spot, since their code can't read one.
   only src/find_spots may use src/access.own_find_spots, src/access.visible_find_spots
   only src/fragments may use src/find_spots.load
+  only src/fragments, src/candidates may use src/find_spots.Search.fragments_for

@@ -7,9 +7,10 @@ import server/http
 import server/owned
 import server/row
 import server/verbs { Verbs }
-import ./access { Bearer, User }
+import ./access { Bearer, Fragments, User }
 import ./attribution { Attribution, Material }
 import ./edges
+import ./find_spots
 import ./joints { Edge }
 
 pub fn add_routes(edit router: http.Router<Bearer>) {
@@ -57,16 +58,17 @@ data Candidate is Json {
 }
 
 fn list_candidates(
-  _: User,
+  user: User,
   edit tx: Tx,
   id: Int,
   edge: Int,
   filter: Filter,
+  search: find_spots.Search,
   paging: owned.Wanted<100>,
 ) -> Page<Candidate> {
   asked = find_free_edge(edit tx, Edge { fragment_id: id, number: edge })
   plan_for_one_pass(edit tx)
-  rows = ranked(candidates_for(asked, filter.within_mm))
+  rows = ranked(candidates_for(asked, search.fragments_for(user), filter.within_mm))
   page = tx.page<Ranked>(rows, "never_null, rank, fragment_id, edge", paging.page())
   Page { items: page.items.map(item => item.candidate.shown(asked)), next: page.next }
 }
@@ -103,7 +105,11 @@ fn plan_for_one_pass(edit tx: Tx) {
 
 // This has to leave out all that joints.join refuses. The description and the materials are read by
 // subqueries, which only run for the rows on the page.
-fn candidates_for(asked: Asked, within_mm: Difference) -> sql.Rows<CandidateRow> {
+fn candidates_for(
+  asked: Asked,
+  among: sql.Rows<Fragments>,
+  within_mm: Difference,
+) -> sql.Rows<CandidateRow> {
   Attribution { materials, earliest_year, latest_year } = asked.attribution
   rows: sql.Rows<CandidateRow> = """
     select fragment_id, edge, object_id, holder_id,
@@ -114,7 +120,7 @@ fn candidates_for(asked: Asked, within_mm: Difference) -> sql.Rows<CandidateRow>
     from (
       select fragment.id as fragment_id, edge, object_id, holder_id,
         object.earliest_year, object.latest_year
-      from {access.fragments()} join {access.objects()} on object.id = object_id
+      from {among} join {access.objects()} on object.id = object_id
       cross join generate_series(1, edge_count) edge
       where fragment.id <> {asked.fragment_id}
         and object.materials && {materials}::text[]

@@ -28,15 +28,7 @@ fn record_four_fragments() -> (TestClient, TestClient) {
 
 fn path(edge: (Int, Int)) -> Text { "/fragments/{edge.0}/edges/{edge.1}/candidates" }
 
-// The candidates on all the pages, as in "2/1 3/2".
-fn offered(edge: (Int, Int), query: Str = "") -> Text {
-  items = scene.pages(officer(), "{path(edge)}?{query}").flat_map(page => {
-    (fragment_ids, numbers) = (scene.ids(page, "fragment_id"), scene.ids(page, "edge"))
-    List.filled_by(numbers.size, at => "{fragment_ids[at]}/{numbers[at]}")
-  })
-
-  items.join(" ")
-}
+fn offered(edge: (Int, Int), query: Str = "") -> Text { scene.offered(officer(), edge, query) }
 
 fn stoneware(earliest_year: Int, latest_year: Int) -> Text {
   json.object()

@@ -5,7 +5,7 @@ import sql { Row }
 import server/db { Tx }
 import server/http
 import server/verbs { Verbs }
-import ./access { Bearer, User }
+import ./access { Bearer, Fragments, User }
 
 pub fn add_routes(edit router: http.Router<Bearer>) {
   router.change("PUT /fragments/:id/find_spot", replace_find_spot)
@@ -28,6 +28,23 @@ fn replace_find_spot(holder: User, edit tx: Tx, id: Int, spot: FindSpot) {
   tx.must_change("""
     update {access.own_find_spots(holder)} set place = {spot.place}, is_public = {spot.is_public}
     where fragment_id = {id}
+    """)
+}
+
+// This is apart from a list's other filters, since they take an empty value as left out.
+pub data Search { place: Place? = none }
+pub Search is http.Query { null_is_none = false }
+
+// The fragments that a list may draw on. A spot that the user may not see never matches, or they
+// could spell it out a letter at a time.
+pub fn Search.fragments_for(self, user: User) -> sql.Rows<Fragments> {
+  text = @place else return access.fragments()
+
+  // The "C" collation only lowers A to Z. Keep the comparison out of the subquery's `where`, or
+  // Postgres may try it on a hidden spot first, and the time taken could tell whether that matched.
+  access.fragments().where("""
+    (select strpos(lower(place collate "C"), {text.lower_ascii()}) > 0
+      from {access.visible_find_spots(user)} where find_spot.fragment_id = fragment.id)
     """)
 }
 

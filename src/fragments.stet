@@ -133,6 +133,7 @@ fn list_fragments(
   user: User,
   edit tx: Tx,
   filter: Filter,
+  search: find_spots.Search,
   paging: owned.Wanted<100>,
 ) -> Page<Fragment> {
   claim if succeeds {
@@ -141,7 +142,7 @@ fn list_fragments(
 
   claim if fails { find_spots.load never returned _ }
 
-  var rows = access.fragments()
+  var rows = search.fragments_for(user)
   if filter.object_id is some(id) { rows = rows.where("object_id = {id}") }
   if filter.holder_id is some(id) { rows = rows.where("holder_id = {id}") }
   if filter.material is some(material) { rows = rows.where("{material} = any(materials)") }

@@ -23,8 +23,15 @@ import ./candidates
 import ./fits
 import ./catalogue
 
-// A find spot only reaches a reply by way of the functions whose claims say who is shown it.
-claim never uses access.visible_find_spots except [find_spots.load]
+// A find spot only reaches a reply by way of the functions whose claims say who is shown it. Apart
+// from that, only a search by place reads one, to narrow these two lists.
+claim never uses access.visible_find_spots except [find_spots.load, find_spots.Search.fragments_for]
+
+claim never uses find_spots.Search.fragments_for except [
+  fragments.list_fragments,
+  candidates.list_candidates,
+]
+
 claim never uses access.own_find_spots except [find_spots.add, find_spots.replace_find_spot]
 claim never uses find_spots.load except [fragments.show_fragment, fragments.list_fragments]
 claim never uses find_spots.Loaded.shown_to except [fragments.Fragment.shown_to]

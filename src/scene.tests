@@ -88,6 +88,22 @@ pub fn pages(client: TestClient, path: Str) -> List<Reply> {
   replies
 }
 
+// The candidates on all the pages, as in "2/1 3/2".
+pub fn offered(client: TestClient, edge: (Int, Int), query: Str) -> Text {
+  path = "/fragments/{edge.0}/edges/{edge.1}/candidates?{query}"
+  items = pages(client, path).flat_map(page => {
+    (fragment_ids, numbers) = (ids(page, "fragment_id"), ids(page, "edge"))
+    List.filled_by(numbers.size, at => "{fragment_ids[at]}/{numbers[at]}")
+  })
+
+  items.join(" ")
+}
+
+pub fn set_spot(holder: TestClient, id: Int, place: Str, is_public: Bool) -> Reply {
+  spot = json.object().put("place", place).put("is_public", is_public)
+  holder.put("/fragments/{id}/find_spot", spot.finish())
+}
+
 // Each side is a fragment's id and an edge's number.
 pub fn propose(searcher: TestClient, first: (Int, Int), second: (Int, Int)) -> Reply {
   searcher.post("/fits", json.encode(samples.joint(first, second)))
