@@ -32,7 +32,7 @@ type Comparison {
 
 fn Comparison.new(recorded: [Find] = finds) -> Comparison {
   var clients: List<TestClient> = [officer()]
-  for Find { holder_id, attribution } in recorded {
+  for Find { holder_id, attribution, .. } in recorded {
     if holder_id > clients.size { clients.push(scene.add_searcher("searcher {holder_id}")) }
     Attribution { materials, earliest_year, latest_year } = attribution
     _ = scene.record(
@@ -255,6 +255,56 @@ test "the server accepts a proposal of each fit that it offers" (seed: u64) {
       }
 
       expect both.expect_same_candidates(side, 4000, 100).is_empty()
+    }
+  })
+}
+
+// There are few characters, so that searches often match. Most mean something in a pattern, or have
+// another case. Each place has one that isn't a space.
+fn random_place(edit rng: Rng, most_characters: Int) -> Text {
+  visible: List<Str> = ["a", "A", "z", "Z", "é", "É", "%", "_", `\`, "|"]
+  var characters = List.filled_by(rng.below(most_characters), _ => pick(edit rng, visible + [" "]))
+  characters.insert(rng.below(characters.size + 1), pick(edit rng, visible))
+  characters.join("")
+}
+
+fn Comparison.set_spot(edit self, id: Int, spot: model.Spot) {
+  holder = @clients[finds[id - 1].holder_id - 1]
+  expect scene.set_spot(holder, id, spot.place, spot.is_public).status() == 204
+  @register.finds[id - 1].spot = spot
+}
+
+// The list has to keep just the items that the model finds, byte for byte and in the same order.
+fn Comparison.expect_narrowed(self, caller: Int, path: Str, id_field: Str, text: Str, limit: Int) {
+  client = @clients[caller - 1]
+  whole = client.get(path)
+  kept = List
+    .filled_by(whole.int_at("items.size"), at => at)
+    .filter(at => @register.is_found_by(caller, text, whole.int_at("items.{at}.{id_field}")))
+  pages = scene.pages(client, "{path}&place={text.percent_encode()}&limit={limit}")
+  listed = pages.flat_map(page => {
+    List.filled_by(page.int_at("items.size"), at => page.json_at("items.{at}"))
+  })
+
+  expect listed == kept.map(at => whole.json_at("items.{at}"))
+}
+
+test "a search by place only narrows a list, to what the model finds" (seed: u64) {
+  set_time_limit(5m)
+  with_server(() => {
+    var both = Comparison(), rng = random.new(seed)
+    for (caller, action) in random_history(seed)[..40] {
+      _ = both.act(caller, action)
+      spot = model.Spot { place: random_place(edit rng, 12), is_public: rng.chance(0.5) }
+      both.set_spot(1 + rng.below(finds.size), spot)
+
+      (asker, text, limit) = (1 + rng.below(4), random_place(edit rng, 2), pick(edit rng, [2, 100]))
+      filter = pick(edit rng, ["", "holder_id=2", "material=bone", "year=5", "object_id=1"])
+      both.expect_narrowed(asker, "/fragments?{filter}", "id", text, limit)
+      side = pick(edit rng, both.register.sides())
+      if both.register.partner_of(side) is not none { continue }
+      path = "/fragments/{side.0}/edges/{side.1}/candidates?within_mm={rng.below(7)}"
+      both.expect_narrowed(asker, path, "fragment_id", text, limit)
     }
   })
 }

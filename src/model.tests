@@ -1,11 +1,12 @@
 // A slow, plain register that's written from SPEC.md and NOTES.md, and shares no code with the
-// server. It keeps only fragments, fits and measurements, and works out the rest afresh each time.
+// server. It keeps only what people record, and works out the rest afresh each time.
 import json { Json }
 
 pub const officer_id = 1
 
 pub data Attribution is Json { materials: List<Text>, earliest_year: Int, latest_year: Int }
-pub data Find { holder_id: Int, attribution: Attribution }
+pub data Spot { place: Text = "Queenhithe", is_public: Bool = false }
+pub data Find { holder_id: Int, attribution: Attribution, spot: Spot = Spot {} }
 
 // Each side is a fragment's id and an edge's number. A fragment has four edges.
 pub data Edges { one: (Int, Int), other: (Int, Int) }
@@ -177,6 +178,27 @@ fn Register.candidate(self, edges: Edges, within_mm: Int) -> Candidate? {
 pub fn Register.candidates(self, side: (Int, Int), within_mm: Int) -> List<Candidate> {
   found = @sides().filter_map(other => @candidate(Edges { one: side, other }, within_mm))
   found.sorted_by(one => (one.difference_mm else Int.max_value(), one.fragment_id, one.edge))
+}
+
+fn is_same_character(one: Char, other: Char) -> Bool {
+  letters = [one, other].all(character => character is 'a'..='z' | 'A'..='Z')
+  one == other or (letters and Int(one) % 32 == Int(other) % 32)
+}
+
+fn Spot.has(self, text: Str) -> Bool {
+  (place, wanted) = (@place.char_list(), text.char_list())
+  for start in 0..place.size - wanted.size + 1 {
+    pairs = List.filled_by(wanted.size, at => (place[start + at], wanted[at]))
+    if pairs.all(((one, other)) => is_same_character(one, other)) { return true }
+  }
+
+  false
+}
+
+// Whether the caller's search for the text keeps this find, and its edges.
+pub fn Register.is_found_by(self, caller: Int, text: Str, id: Int) -> Bool {
+  Find { holder_id, spot, .. } = @finds[id - 1]
+  (spot.is_public or caller == holder_id or caller == officer_id) and spot.has(text)
 }
 
 // ## How it changes
