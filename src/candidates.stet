@@ -66,6 +66,9 @@ fn list_candidates(
   search: find_spots.Search,
   paging: owned.Wanted<100>,
 ) -> Page<Candidate> {
+  // Candidates only depend on find spots when a place is asked for.
+  claim if search.place is none { access.visible_find_spots never called }
+
   asked = find_free_edge(edit tx, Edge { fragment_id: id, number: edge })
   plan_for_one_pass(edit tx)
   rows = ranked(candidates_for(asked, search.fragments_for(user), filter.within_mm))

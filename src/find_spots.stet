@@ -38,6 +38,8 @@ pub Search is http.Query { null_is_none = false }
 // The fragments that a list may draw on. A spot that the user may not see never matches, or they
 // could spell it out a letter at a time.
 pub fn Search.fragments_for(self, user: User) -> sql.Rows<Fragments> {
+  claim if @place is none { access.visible_find_spots never called }
+
   text = @place else return access.fragments()
 
   // The "C" collation only lowers A to Z. Keep the comparison out of the subquery's `where`, or
