@@ -2,6 +2,7 @@
 
 ## Open questions
 - **Should a search by `place` find other people's private find spots?** The ticket says that it keeps the fragments found there, but all its cases are public. We took it that it mustn't, since anyone could then spell out a private spot a letter at a time, against rule 5. So a searcher's search misses other people's private pieces, and spots are private by default.
+- **Must a search be quick among places that were written to slow it?** We took it that it needn't. If all 50,000 places are one character repeated 500 times, a search for 250 characters that nearly match takes 2.5 s, or 9 s if they're emoji. Postgres compares the text afresh at each position. An ordinary search among such places takes up to a second.
 
 ## What must always hold
 1. A broken edge never has more than one confirmed partner.
@@ -50,7 +51,7 @@
 - A search by `place` looks in the find spots that the caller may see: the public ones, their own, and for an officer all of them. A correction counts at once, and so does hiding a spot.
 - A find spot matches if the text is anywhere in its `place`. A to Z match in either case, every other character matches only itself, and nothing is trimmed. For a candidate, only its own fragment's spot counts.
 - A `place` to search for has 1 to 500 characters and isn't blank. An empty one gets 400, though the other filters take an empty value as left out.
-- Among 50,000 fragments of four edges, any page of fragments, edges or candidates comes within a second, with or without `place`.
+- Among 50,000 fragments of four edges, any page of fragments, edges or candidates comes within a second, with or without `place`, apart from the open question above.
 - Candidates needn't be quick among fragments that have hundreds of edges, which is a known limit. A page takes about a second for a million edges whose objects agree with the one asked about, and 7 s for ten million. One searcher could record 50 million, and a page then gets 504 after 30 s. An officer can get such fragments out of the way by correcting their attribution.
 - A fragment can't be deleted, and its number of edges can't be changed.
 - A searcher may record 50,000 fragments and propose 100,000 fits. A fragment has up to 1,000 edges. In characters, a description has up to 2,000, a find spot 500, a name 200 and a licence number 100.

@@ -30,6 +30,7 @@ Ann and Bo each find a piece of the same jug:
     api $ANN PUT /fragments/1/edges/2 '{"length_mm": 40, "thickness_mm": 6}'
     api $BO PUT /fragments/2/edges/4 '{"length_mm": 42, "thickness_mm": 7}'
     api $BO GET /fragments/2/edges/4/candidates    # Ann's edge 2 first, then her unmeasured ones
+    api $ANN GET '/fragments?place=bankside'       # Bo's piece, since its find spot is public
     api $BO POST /fits '{"first": {"fragment_id": 1, "edge": 2}, "second": {"fragment_id": 2, "edge": 4}}'
     api $ADMIN_TOKEN POST /fits/1/confirm
 
@@ -46,12 +47,12 @@ Ann and Bo each find a piece of the same jug:
 | `PUT /accounts/:id/licence` | An officer | Records or renews a licence. A past date revokes it |
 | `GET /me`, `/accounts`, `/accounts/:id` | Any account | Shows names and roles |
 | `POST /fragments` | A licensed searcher | Records a fragment, whose edges are numbered from 1 to `edge_count` |
-| `GET /fragments`, `/fragments/:id` | Any account | Filters by `object_id`, `holder_id`, `material` and `year` |
+| `GET /fragments`, `/fragments/:id` | Any account | Filters by `object_id`, `holder_id`, `material`, `year` and `place` |
 | `PATCH /fragments/:id` | Its holder or an officer | Corrects its `description` or `attribution` |
 | `PUT /fragments/:id/find_spot` | Its holder | Corrects, publishes or hides its find spot |
 | `GET /fragments/:id/edges` | Any account | Lists its edges, each with any measurement and confirmed `partner` |
 | `PUT`, `DELETE /fragments/:id/edges/:edge` | Its holder or an officer | Records or removes an edge's `length_mm` and `thickness_mm` |
-| `GET /fragments/:id/edges/:edge/candidates` | Any account | Lists its possible partners, likeliest first. An edge that has a partner gets 409 `edge_taken` |
+| `GET /fragments/:id/edges/:edge/candidates` | Any account | Lists its possible partners, likeliest first. Filters by `within_mm` and `place`. An edge that has a partner gets 409 `edge_taken` |
 | `POST /fits` | A licensed holder of either fragment | Proposes a fit |
 | `GET /fits`, `/fits/:id` | Any account | Filters by `status` and `fragment_id` |
 | `POST /fits/:id/confirm`, `/fits/:id/reject` | An officer | Decides a proposal |
@@ -62,6 +63,8 @@ Ann and Bo each find a piece of the same jug:
 A list has up to 100 `items`, or `limit`. Pass its `next` as `after` for the following page. src/attribution.stet lists the materials.
 
 A candidate is an edge with which a fit could be proposed now, unless that fit has been rejected, or withdrawn after being confirmed. If both are measured, `difference_mm` is the gap between their lengths plus the gap between their thicknesses, and it's at most `within_mm`, which is 5 unless given and can be 0 to 4,000. `joined_attribution` is what the resulting object would have.
+
+`place` keeps the fragments, or the candidates, whose own find spot has that text anywhere in it. A to Z match in either case, and every other character only matches itself. It only looks in the spots that the caller may see, so **a searcher never finds someone else's fragment by a private spot.**
 
 A refused fit gets 409, with one of these as its `code`: `same_fragment`, `no_such_edge`, `edge_taken`, `no_common_material`, `no_common_date`, `already_proposed`, `wrong_status` or `over_quota`.
 
@@ -80,9 +83,10 @@ Every route that decides a fit is proved to judge its caller first. It's only te
 
 **Proved of find spots,** whichever ones the database returns:
 - A fragment that's recorded, corrected, shown or listed only comes with a private find spot if the caller is its holder or a finds officer. Holding another piece of its object isn't enough.
-- Anyone else is shown the same fragment wherever it was found, and none of those four handlers refuses a request once it has read a find spot.
+- Anyone else is shown the same fragment wherever it was found, and none of those four handlers refuses a request once it has loaded the spots to show.
+- Without `place`, listing candidates reads no find spot.
 
-These proofs stop at what each handler returns, and say nothing of timing or panics. They trust the database to say who holds a fragment and which spots are public. They can't see inside SQL, so it's only tested that no list is filtered or sorted by a private spot, and that hiding one is saved. It's also only tested that those who may see a spot are shown it.
+These proofs stop at what each handler returns, and say nothing of timing or panics. They trust the database to say who holds a fragment and which spots are public. They can't see inside SQL, so it's only tested which items a search by place keeps, that no list is filtered or sorted by a spot that's hidden from the caller, and that hiding one is saved. It's also only tested that those who may see a spot are shown it.
 
 **Proved of measurements and candidates:**
 - No route changes a measurement until it has found that its caller is a finds officer, or holds the fragment whose edge it checked. That trusts the database to say who holds it. It's only tested that the same edge is then written, and that those who may measure are let in.
@@ -90,7 +94,7 @@ These proofs stop at what each handler returns, and say nothing of timing or pan
 
 Which edges are candidates is decided in SQL, so that's only tested.
 
-**Checked by the compiler:** only the two routes that record and remove a measurement use the access for changing one, so a join or a split can't. The modules for fits and objects may not use the table of find spots. Only one function uses the access that src/access.stet gives for reading it, and only those four handlers reach that function. No route may take the library's own signed-in callers, which would skip the second look at a token that src/access.stet takes.
+**Checked by the compiler:** only the two routes that record and remove a measurement use the access for changing one, so a join or a split can't. The modules for fits and objects may not use the table of find spots. Only two functions use the access that src/access.stet gives for reading it. One loads spots to show, and only those four handlers reach it. The other searches by place, and only the lists of fragments and candidates reach it. No route may take the library's own signed-in callers, which would skip the second look at a token that src/access.stet takes.
 
 **Checked by the database at each commit,** whichever route wrote:
 - An edge has at most one confirmed partner.
@@ -101,10 +105,11 @@ Which edges are candidates is decided in SQL, so that's only tested.
 - The first officer has no token besides ADMIN_TOKEN.
 
 **Only tested:**
-- That no route gives a private find spot away. Every route is tried by the holder of another piece, who has to get the same replies wherever the private one was found. That's done after a join and after a split, for a spot that was always private and for one that was published and then hidden.
+- That no route gives a private find spot away. Every route is tried by the holder of another piece, who has to get the same replies wherever the private one was found, even to searches by place. That's done after a join and after a split, for a spot that was always private and for one that was published and then hidden.
 - The query that lists shared objects, and the server as a whole. It's compared with a plain model over random proposals, confirmations, rejections, withdrawals, corrections and measurements, by three holders and an officer.
 - That an edge's candidates are exactly those that the rules allow, in order and across pages. They're compared with the same model, as are the lists of edges. Offered fits are proposed to see that they're accepted, and each offer has to be made both ways.
-- That a page of candidates comes within a second among 50,000 fragments of four edges. It took 0.3 to 0.6 s on four cores, for one caller at a time. test/large_register.py checks that, and needs psql.
+- That a search by place keeps exactly the items whose spot the caller may see and has the text, unchanged and in order. Each holder and the officer make random searches as spots are corrected, published and hidden, and the model says which items of the whole list should be left.
+- That a page of candidates, or of a search by place, comes within a second among 50,000 fragments of four edges. It took up to 0.6 s on four cores, for one caller at a time, with places of 500 ASCII characters. test/large_register.py checks that, and needs psql. NOTES.md says where it's slower.
 - That a replaced token is refused, even in a request that was still arriving.
 - Licences and what a searcher can still do without one, the other permissions, quotas and filters.
 - Requests that race, crashes during a join, a split or a correction, and an object of 1,024 fragments on two real copies of the server.
