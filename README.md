@@ -70,31 +70,37 @@ A refused fit gets 409, with one of these as its `code`: `same_fragment`, `no_su
 
 ## What's proved, and what isn't
 
-**Proved of fits and objects,** in the code that decides, for whatever fragments and fits it's given:
+The proofs cover the code that decides. They can't see inside SQL, and say nothing of timing or crashes. So for every rule below, it's only tested that callers are signed in as the right person, that the right rows are loaded, and that what was decided is what's saved.
+
+**Proved of fits and objects:**
 - An accepted fit never gives an edge a second partner.
 - A fit is judged sound exactly when it's between free edges of two fragments, and all the fragments of the resulting object have a material and a year in common.
 - When a fit or a correction is refused for having nothing in common, the refusal names the material if none is shared, and otherwise the date.
 - An object that's made by a join, a split or a correction has exactly the materials and years that all its fragments allow, and exactly their holders.
 - After a split, two fragments are together exactly when the remaining fits connect them, and none is lost or in two objects.
-- Objects are only joined or split for a caller who is signed in as a finds officer.
-- The only decision that a searcher is allowed is to withdraw a waiting proposal of their own.
+- Confirming or withdrawing a fit only joins or splits objects if the caller is a finds officer.
+- The only decision that a searcher is allowed is to withdraw a waiting proposal of their own. No route decides a fit without first checking its caller.
 
-Every route that decides a fit is proved to judge its caller first. It's only tested that it then saves what was judged, and that a new proposal is saved as waiting. So are loading from the database and signing in.
+It isn't proved that each route applies the first five rules. That a proposal is judged and saved as waiting is only tested. That a confirmation joins, a withdrawal splits and a correction does neither is tested, and checked by the database.
 
-**Proved of find spots,** whichever ones the database returns:
-- A fragment that's recorded, corrected, shown or listed only comes with a private find spot if the caller is its holder or a finds officer. Holding another piece of its object isn't enough.
-- Anyone else is shown the same fragment wherever it was found, and none of those four handlers refuses a request once it has loaded the spots to show.
+**Proved of find spots:**
+- When a fragment is recorded, corrected, shown or listed, the reply only has its private find spot if the caller is its holder or a finds officer. Holding another piece of its object isn't enough.
+- To anyone else, the fragment looks the same whatever its private spot says. No request is refused because of a spot that was loaded to be shown.
 - Without `place`, listing candidates reads no find spot.
 
-These proofs stop at what each handler returns, and say nothing of timing or panics. They trust the database to say who holds a fragment and which spots are public. They can't see inside SQL, so it's only tested which items a search by place keeps, that no list is filtered or sorted by a spot that's hidden from the caller, and that hiding one is saved. It's also only tested that those who may see a spot are shown it.
+These go by whether the database says that a spot is private. It's only tested that a spot is saved as private unless its holder publishes it, and that those who may see it are shown it. **That a search by place gives no private spot away is also only tested,** as is that no list is filtered or sorted by one.
 
 **Proved of measurements and candidates:**
-- No route changes a measurement until it has found that its caller is a finds officer, or holds the fragment whose edge it checked. That trusts the database to say who holds it. It's only tested that the same edge is then written, and that those who may measure are let in.
-- A candidate's `joined_attribution` has exactly the materials and years that both objects allow, as the database returned them.
+- No route changes a measurement without first checking that its caller is a finds officer or the fragment's holder. It's only tested that the edge that's changed is the one that was checked, and that those who may measure are let in.
+- A candidate's `joined_attribution` has exactly the materials and years that both objects allow.
 
-Which edges are candidates is decided in SQL, so that's only tested.
+Which edges are candidates, their order, and which items a search by place keeps are only tested.
 
-**Checked by the compiler:** only the two routes that record and remove a measurement use the access for changing one, so a join or a split can't. The modules for fits and objects may not use the table of find spots. Only two functions use the access that src/access.stet gives for reading it. One loads spots to show, and only those four handlers reach it. The other searches by place, and only the lists of fragments and candidates reach it. No route may take the library's own signed-in callers, which would skip the second look at a token that src/access.stet takes.
+**Checked by the compiler:**
+- Only the two routes for measurements may change one, so a join or a split can't.
+- The code for fits and objects may not read find spots.
+- Apart from saving a holder's own, find spots are only read to show a fragment, or to search fragments or candidates by place.
+- No route may use the server library's own signed-in callers, which would miss a token that's replaced while a request is arriving.
 
 **Checked by the database at each commit,** whichever route wrote:
 - An edge has at most one confirmed partner.
