@@ -1,17 +1,10 @@
 #!/usr/bin/env python3
 """Checks and times an edge's candidates, and searches by place, among 50,000 fragments. It needs psql."""
-import os
-import subprocess
 import time
 
-from service import OFFICER, add_searcher, running, succeed
+from service import OFFICER, add_searcher, run_sql, running, succeed
 
 FRAGMENT_COUNT = 50_000
-
-
-def run_sql(statements):
-    command = ["psql", os.environ["DATABASE_URL"], "-q1", "-v", "ON_ERROR_STOP=1", "-f", "-"]
-    subprocess.run(command, input=statements, text=True, check=True)
 
 
 def fill_register(holder):

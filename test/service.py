@@ -1,4 +1,4 @@
-"""Starts the built server and calls it, for the scripts beside this file."""
+"""Starts the built server and calls it, for the scripts here and in slow/."""
 import contextlib
 import http.client
 import json
@@ -9,6 +9,11 @@ import time
 
 PORTS = [int(os.environ["PORT"]) + offset for offset in range(2)]
 OFFICER = secrets.token_hex(16)
+FRAGMENT = {
+    "attribution": {"materials": ["stoneware"], "earliest_year": 1550, "latest_year": 1700},
+    "edge_count": 2,
+    "find_spot": {"place": "Queenhithe"},
+}
 
 
 def call(token, method, path, body=None, copy=0):
@@ -28,6 +33,18 @@ def succeed(*args, **options):
     return reply
 
 
+def succeed_within(seconds, *args, **options):
+    began = time.monotonic()
+    reply = succeed(*args, **options)
+    assert (took := time.monotonic() - began) < seconds, f"{args[1:3]} took {took:.1f} s"
+    return reply
+
+
+def run_sql(statements):
+    command = ["psql", os.environ["DATABASE_URL"], "-q1", "-v", "ON_ERROR_STOP=1", "-f", "-"]
+    subprocess.run(command, input=statements, text=True, check=True)
+
+
 def wait_until_ready(copy):
     for _ in range(600):
         try:
@@ -42,6 +59,10 @@ def add_searcher(name):
     licence = {"number": "PLA-1", "expires_on": "9999-12-31"}
     succeed(OFFICER, "PUT", f"/accounts/{account}/licence", licence)
     return succeed(OFFICER, "POST", f"/accounts/{account}/token")["token"]
+
+
+def record(searcher, **fields):
+    return succeed(searcher, "POST", "/fragments", FRAGMENT | fields)["id"]
 
 
 def start(port):

@@ -2,18 +2,9 @@
 """Runs two copies of the built server on one database, with races and large inputs."""
 from concurrent.futures import ThreadPoolExecutor
 
-from service import OFFICER, add_searcher, call, running, succeed
+from service import OFFICER, add_searcher, call, record, running, succeed
 
 LARGE_OBJECT_SIZE = 1024  # a power of two
-
-
-def record(searcher, **fields):
-    fragment = {
-        "attribution": {"materials": ["stoneware"], "earliest_year": 1550, "latest_year": 1700},
-        "edge_count": 2,
-        "find_spot": {"place": "Queenhithe"},
-    }
-    return succeed(searcher, "POST", "/fragments", fragment | fields)["id"]
 
 
 def propose(searcher, one, other):
