@@ -1,0 +1,72 @@
+import json
+import keys
+import tasks
+import server/db
+import server/scenarios { Reply, TestClient, fill_in_path, served_routes, wait }
+import server/test_db
+import ./samples
+import ./scene { officer, with_server }
+
+with scenarios
+with Keys, keys.KeyChecks = scene.fake_keys()
+
+// Every statement about finds waits until `f` has returned, as if it were very slow.
+fn while_finds_are_stalled(f: fn()) {
+  var database = test_db.of_scene()
+  database.idle_transaction_timeout = none
+  with db.Pool = db.new_pool(), db.Db = database {
+    db.transaction_no_retry(tx => {
+      _ = tx.execute_and_count("lock table object, fragment, find_spot, measurement, fit")
+      f()
+    })
+  }
+}
+
+// Sends the request many times at once, and calls `meanwhile` when they've been stuck for a second.
+fn while_stuck(count: Int, request: concurrent fn() -> Reply, meanwhile: fn()) -> List<Reply> {
+  (_, replies) = tasks.all(
+    () => while_finds_are_stalled(() => {
+      wait(2s)
+      meanwhile()
+    }),
+    () => {
+      wait(1s)
+      tasks.map_index(count, _ => request())
+    },
+  )
+
+  replies
+}
+
+fn expect_prompt_answers(ann: TestClient) {
+  expect ann.with_timeout(2s).get("/me").end is :status(200)
+  expect officer().with_timeout(2s).get("/accounts").end is :status(200)
+  expect officer().with_timeout(2s).post("/accounts", `{"name":"cy","role":"searcher"}`).end
+    is :status(201)
+}
+
+fn body_for(route: Str) -> Text {
+  match route {
+    "POST /fragments" => scene.fragment()
+    "PATCH /fragments/:id" => `{"description":"rim"}`
+    "PUT /fragments/:id/find_spot" => `{"place":"Bankside"}`
+    "PUT /fragments/:id/edges/:edge" => `{"length_mm":40,"thickness_mm":6}`
+    "POST /fits" => json.encode(samples.joint((1, 2), (2, 2)))
+    else => ""
+  }
+}
+
+// This finds each route by itself, including any that are added later.
+test "others are answered while many of one account's requests are stuck, on any route" {
+  set_time_limit(5m)
+  with_server(() => {
+    (ann, bo) = (scene.add_searcher("ann"), scene.add_searcher("bo"))
+    _ = scene.propose(bo, (scene.record(bo), 1), (scene.record(ann), 1))
+    for (method, pattern) in served_routes() {
+      path = fill_in_path(pattern, ["1"])[0]
+      body = body_for("{method} {pattern}")
+      _ = while_stuck(20, () => bo.call(method, path, body), () => expect_prompt_answers(ann))
+      expect bo.get("/me").status() == 200
+    }
+  })
+}
