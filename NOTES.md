@@ -20,6 +20,7 @@
 10. Only its holder or an officer changes an edge's measurement, and joining or splitting never does.
 11. Searching by place only narrows a list. It never adds an item, or changes one, or changes their order.
 12. I'm never given a fragment, or an edge of one, whose find spot doesn't have the text that I asked for.
+13. However many searches one account sends, the register still answers me.
 
 ## Other rules
 - A searcher lists each material that a fragment could be, which is usually one.
@@ -55,3 +56,4 @@
 - Candidates needn't be quick among fragments that have hundreds of edges, which is a known limit. A page takes about a second for a million edges whose objects agree with the one asked about, and 7 s for ten million. One searcher could record 50 million, and a page then gets 504 after 30 s. An officer can get such fragments out of the way by correcting their attribution.
 - A fragment can't be deleted, and its number of edges can't be changed.
 - A searcher may record 50,000 fragments and propose 100,000 fits. A fragment has up to 1,000 edges. In characters, a description has up to 2,000, a find spot 500, a name 200 and a licence number 100.
+- While one account sends many slow requests, other accounts' ordinary reads and writes are answered within 2 s. That account's own may wait or get 429, as README.md says, but never get 429 if it sends one at a time. Four accounts that do so together can still fill a copy's connections.

@@ -68,6 +68,10 @@ A candidate is an edge with which a fit could be proposed now, unless that fit h
 
 A refused fit gets 409, with one of these as its `code`: `same_fragment`, `no_such_edge`, `edge_taken`, `no_common_material`, `no_common_date`, `already_proposed`, `wrong_status` or `over_quota`.
 
+### Sending many requests at once
+
+Each copy of the server runs four of an account's requests at a time, and the others wait their turn. A request gets 429 `too_many_at_once` if it has waited 10 s, or if 100 of that account's are already running or waiting. Nothing of it is saved, so it can be sent again. Someone who sends one request at a time never gets that. One account can hold four of a copy's 16 database connections, so don't lower SQL_POOL.
+
 ## What's proved, and what isn't
 
 The proofs cover the code that decides. They can't see inside SQL, and say nothing of timing or crashes. So for every rule below, it's only tested that callers are signed in as the right person, that the right rows are loaded, and that what was decided is what's saved.
@@ -116,6 +120,7 @@ Which edges are candidates, their order, and which items a search by place keeps
 - That an edge's candidates are exactly those that the rules allow, in order and across pages. They're compared with the same model, as are the lists of edges. Offered fits are proposed to see that they're accepted, and each offer has to be made both ways.
 - That a search by place keeps exactly the items whose spot the caller may see and has the text, unchanged and in order. Each holder and the officer make random searches as spots are corrected, published and hidden, and the model says which items of the whole list should be left.
 - That a page of candidates, or of a search by place, comes within a second among 50,000 fragments of four edges. It took up to 0.6 s on four cores, for one caller at a time, with places of 500 ASCII characters. test/large_register.py checks that, and needs psql. NOTES.md says where it's slower.
+- That one account can't keep the others waiting. Every route is sent 20 times at once while the database is stalled. slow/busy_searcher.py, which the gate doesn't run, does it with up to 8,000 real searches among 20 million edges.
 - That a replaced token is refused, even in a request that was still arriving.
 - Licences and what a searcher can still do without one, the other permissions, quotas and filters.
 - Requests that race, crashes during a join, a split or a correction, and an object of 1,024 fragments on two real copies of the server.

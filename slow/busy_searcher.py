@@ -6,6 +6,7 @@ It takes a few minutes and every core, so the gate doesn't run it. After `stet b
     DATA=$(mktemp -d) PORT=8080 PROGRAM=tmp/main PYTHONPATH=test \\
       kit/bin/with-database slow/busy_searcher.py
 """
+import resource
 import socket
 import time
 import urllib.parse
@@ -68,14 +69,17 @@ def search_and_hang_up(ann, bo, path, count, rounds):
     succeed(bo, "GET", "/me")
 
 
+_, most_files = resource.getrlimit(resource.RLIMIT_NOFILE)
+resource.setrlimit(resource.RLIMIT_NOFILE, (most_files, most_files))
+
 with running(copies=1):
     ann, bo = add_searcher("ann"), add_searcher("bo")
     record(ann)
     fill_register(succeed(bo, "GET", "/me")["id"])
-    run_sql("analyze")
+    run_sql("analyze object, fragment, find_spot")
     for path in [CANDIDATES, BY_PLACE]:
         for count in [16, 64]:
             search_at_once(ann, bo, path, count)
-        search_and_hang_up(ann, bo, path, count=900, rounds=10)
+        search_and_hang_up(ann, bo, path, count=8000, rounds=3)
         for _ in range(2):
             succeed(bo, "GET", path)

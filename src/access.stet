@@ -24,7 +24,7 @@ pub Role is Row
 pub const admin_id = 1
 
 // Who sent a request, as of when its headers arrived. ADMIN_TOKEN has no hash.
-pub type Bearer { id: Int, token_hash: [u8; 32]? }
+pub type Bearer { pub readonly id: Int, token_hash: [u8; 32]? }
 
 data TokenOwner is Row { id: Int, role: Role }
 

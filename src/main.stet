@@ -5,6 +5,7 @@
 // - accounts, fragments, find_spots, edges, candidates, fits and catalogue have the routes.
 // - register loads and saves objects, access says who reaches which rows, and database has the
 //   tables.
+// - turns keeps one account's requests from crowding out the others'.
 
 import cores
 import keys
@@ -13,6 +14,7 @@ import system
 import server/config
 import server/db { Db, Tx }
 import server/http
+import server/slots
 import ./access { Bearer, Role }
 import ./accounts
 import ./database
@@ -22,6 +24,7 @@ import ./edges
 import ./candidates
 import ./fits
 import ./catalogue
+import ./turns
 
 // A find spot only reaches a reply by way of the functions whose claims say who is shown it. Apart
 // from that, only a search by place reads one, to narrow these two lists.
@@ -68,7 +71,7 @@ pub fn main() {
     fail config.invalid("ADMIN_TOKEN", "it's under 16 bytes, so it could be guessed")
   }
 
-  http_config = http.Config { max_body: 65_536, staff_role: Int(Role.officer) }
+  http_config = http.Config { max_body: turns.max_body, staff_role: Int(Role.officer) }
 
   // Check the settings first, since a migration can't be undone.
   http_config.validate(host)
@@ -78,16 +81,19 @@ pub fn main() {
   var opened = db.open_from_settings(db.all_serializable())
   opened.migrate<database.Migrations>()
 
-  cores.each(config.core_count(port), _ => {
-    with Db = opened {
-      http.serve(
-        host,
-        port,
-        http_config,
-        request => access.sign_in(request, admin_token),
-        http.json_errors,
-        add_routes,
-      )
-    }
-  })
+  with slots.Slots = slots.SlotTable.new() {
+    cores.each(config.core_count(port), _ => {
+      with Db = opened {
+        http.serve(
+          host,
+          port,
+          http_config,
+          request => access.sign_in(request, admin_token),
+          http.json_errors,
+          add_routes,
+          order: turns.ByAccount {},
+        )
+      }
+    })
+  }
 }
