@@ -1,8 +1,7 @@
 # Notes
 
 ## Open questions
-- **Should a search by `place` find other people's private find spots?** The ticket says that it keeps the fragments found there, but all its cases are public. We took it that it mustn't, since anyone could then spell out a private spot a letter at a time, against rule 5. So a searcher's search misses other people's private pieces, and spots are private by default.
-- **Must a search be quick among places that were written to slow it?** We took it that it needn't. If all 50,000 places are one character repeated 500 times, a search for 250 characters that nearly match takes 2.5 s, or 9 s if they're emoji. Postgres compares the text afresh at each position. An ordinary search among such places takes up to a second.
+None.
 
 ## What must always hold
 1. A broken edge never has more than one confirmed partner.
@@ -29,7 +28,7 @@
 - A fit is proposed by a licensed searcher who holds at least one of its two fragments. The other holder isn't asked.
 - Only a finds officer withdraws a confirmed fit.
 - Any finds officer manages accounts, so officers are fully trusted: one can issue a token for any account but the first officer's, and act as its owner. An account can't be removed or demoted, so to shut someone out, replace their token, and those of any accounts that they added or issued one for.
-- An account's rate of writes isn't limited, though each write with a new `idempotency-key` keeps its reply for a day.
+- An account's rate of writes isn't limited, though each write with a new `idempotency-key` keeps its reply for a day. Those replies are unlimited, so one account can fill the disk, which is a known limit.
 - About 100 writes a second is enough. Writers of fragments and fits take turns to commit, so when many change the same few objects, some get 503 and have to try again.
 - Everyone who is signed in sees all fragments, measurements, fits, objects and names. Only its searcher and the officers see a licence.
 - A find spot is free text, and is private unless `is_public` is sent as true. A description is never private.
@@ -49,11 +48,12 @@
 - A measurement that's out of range gets 400 whoever sends it, even for an edge that doesn't exist.
 - Without `place`, candidates are the same whoever asks. The smallest difference comes first, and pairs with an unmeasured edge come last. Ties go by fragment number, then edge number.
 - A pair that's left out of the candidates for an earlier fit, or for its measurements, can still be proposed by hand.
-- A search by `place` looks in the find spots that the caller may see: the public ones, their own, and for an officer all of them. A correction counts at once, and so does hiding a spot.
+- A search by `place` looks in the find spots that the caller may see: the public ones, their own, and for an officer all of them. So it never finds someone else's private spot, and its reply doesn't say that any were left out. A correction counts at once, and so does hiding a spot.
 - A find spot matches if the text is anywhere in its `place`. A to Z match in either case, every other character matches only itself, and nothing is trimmed. For a candidate, only its own fragment's spot counts.
 - A `place` to search for has 1 to 500 characters and isn't blank. An empty one gets 400, though the other filters take an empty value as left out.
-- Among 50,000 fragments of four edges, any page of fragments, edges or candidates comes within a second, with or without `place`, apart from the open question above.
-- Candidates needn't be quick among fragments that have hundreds of edges, which is a known limit. A page takes about a second for a million edges whose objects agree with the one asked about, and 7 s for ten million. One searcher could record 50 million, and a page then gets 504 after 30 s. An officer can get such fragments out of the way by correcting their attribution.
+- Among 50,000 fragments of four edges, any page of fragments, edges or candidates comes within a second, with or without `place`, apart from the known limits below.
+- A search needn't be quick among places that were written to slow it, which is a known limit. If all 50,000 places are one character repeated 500 times, a search for 250 characters that nearly match takes 2.5 s, or 9 s if they're emoji.
+- Candidates needn't be quick among fragments that have hundreds of edges, whether or not those agree with the edge asked about, which is a known limit. A page takes about a second for a million edges whose objects agree with the one asked about, and 7 s for ten million. One searcher could record 50 million, and a page then gets 504 after 30 s. An officer can get such fragments out of the way by correcting their attribution, though until Postgres next analyzes the tables, a page can still take 10 s.
 - A fragment can't be deleted, and its number of edges can't be changed.
 - A searcher may record 50,000 fragments and propose 100,000 fits. A fragment has up to 1,000 edges. In characters, a description has up to 2,000, a find spot 500, a name 200 and a licence number 100.
 - While one account sends many slow requests, other accounts' ordinary reads and writes are answered within 2 s. That account's own may wait or get 429, as README.md says, but never get 429 if it sends one at a time. Four accounts that do so together can still fill a copy's connections.
