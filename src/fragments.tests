@@ -1,6 +1,6 @@
 import keys
 import tasks
-import server/scenarios { anonymous }
+import server/scenarios { Reply, TestClient, anonymous, kill, start }
 import ./scene { officer, with_server }
 
 with scenarios
@@ -130,5 +130,115 @@ test "when a correction and a join that clash arrive at once, only one is accept
     expect statuses.sorted() == [200, 409]
     expect scene.ids(ann.get("/objects"), "attribution.latest_year")
       == if statuses[0] == 200 { [1800] } else { [1600, 1800] }
+  })
+}
+
+// ## Who may change an attribution
+
+// Ann holds fragments 1 and 3, and Bo holds 2.
+fn record_three_fragments() -> (TestClient, TestClient) {
+  (ann, bo) = (scene.add_searcher("ann"), scene.add_searcher("bo"))
+  for holder in [ann, bo] { _ = scene.record(holder) }
+  _ = scene.record(ann, ["stoneware"], 1600, 1650)
+  (ann, bo)
+}
+
+fn correction(earliest_year: Int, latest_year: Int, materials: [Str] = ["stoneware"]) -> Text {
+  attribution = json.object()
+    .put("materials", materials)
+    .put("earliest_year", earliest_year)
+    .put("latest_year", latest_year)
+  json.object().put("description", "new").object("attribution", attribution).finish()
+}
+
+fn is_for_an_officer(reply: Reply) -> Bool {
+  reply.status() == 403 and reply.text_at("code") == "not_an_officer"
+}
+
+test "a holder can't change the attribution of a piece of a shared object" {
+  with_server(() => {
+    (ann, bo) = record_three_fragments()
+    _ = scene.join(ann, (1, 1), (2, 1))
+    waiting = scene.propose(ann, (1, 2), (3, 1)).int_at("id")
+    paths = ["/fragments/2", "/objects/1"]
+    before = paths.map(path => bo.get(path).body)
+    for body in [
+      correction(1700, 1700),
+      correction(1800, 1900),
+      correction(1550, 1700, ["stoneware", "earthenware"]),
+    ] {
+      expect is_for_an_officer(bo.patch("/fragments/2", body))
+      expect paths.map(path => bo.get(path).body) == before
+    }
+
+    expect is_for_an_officer(ann.patch("/fragments/1", correction(1700, 1700)))
+    expect ann.patch("/fragments/2", correction(1700, 1700)).status() == 404
+    expect bo.patch("/fragments/2", correction(1550, 1700)).text_at("description") == "new"
+    expect scene.confirm(waiting).status() == 200
+    expect ann.get("/objects/1").json_at("attribution")
+      == `{"materials":["stoneware"],"earliest_year":1600,"latest_year":1650}`
+  })
+}
+
+test "a holder may redate a piece whenever they hold its whole object" {
+  with_server(() => {
+    (ann, _) = record_three_fragments()
+    _ = scene.join(ann, (1, 1), (3, 1))
+    expect ann.patch("/fragments/3", correction(1610, 1640)).status() == 200
+    fit = scene.join(ann, (1, 2), (2, 1))
+    expect is_for_an_officer(ann.patch("/fragments/3", correction(1620, 1640)))
+    expect scene.withdraw(officer(), fit).status() == 200
+    expect ann.patch("/fragments/3", correction(1620, 1640)).status() == 200
+  })
+}
+
+test "once an officer has changed an attribution, its holder never can" {
+  with_server(() => {
+    (ann, bo) = record_three_fragments()
+    expect officer().patch("/fragments/2", correction(1550, 1700)).status() == 200
+    expect bo.patch("/fragments/2", correction(1560, 1700)).status() == 200
+    expect officer().patch("/fragments/2", correction(1580, 1700)).status() == 200
+    expect is_for_an_officer(bo.patch("/fragments/2", correction(1560, 1700)))
+
+    kill()
+    start([])
+    expect is_for_an_officer(bo.patch("/fragments/2", correction(1560, 1700)))
+    expect scene.withdraw(officer(), scene.join(ann, (1, 1), (2, 1))).status() == 200
+    expect is_for_an_officer(bo.patch("/fragments/2", correction(1560, 1700)))
+
+    expect bo.patch("/fragments/2", `{"description":"base"}`).text_at("description") == "base"
+    expect bo.patch("/fragments/2", correction(1580, 1700)).status() == 200
+    expect scene.set_spot(bo, 2, "Bankside", false).status() == 204
+    expect scene.measure(bo, (2, 2), 45, 7).status() == 204
+    expect officer().patch("/fragments/2", correction(1560, 1700)).status() == 200
+    expect is_for_an_officer(bo.patch("/fragments/2", correction(1570, 1700)))
+    expect ann.patch("/fragments/1", correction(1570, 1700)).status() == 200
+  })
+}
+
+test "a correction that makes no sense gets 400, even if it's also for an officer" {
+  with_server(() => {
+    (ann, bo) = record_three_fragments()
+    _ = scene.join(ann, (1, 1), (2, 1))
+    for body in [
+      correction(1701, 1700),
+      correction(1700, 1700).replace("new", "x".repeat(2001)),
+      correction(1700, 1700).replace("new", `\u0000`),
+    ] {
+      expect bo.patch("/fragments/2", body).status() == 400
+    }
+  })
+}
+
+test "putting the materials in another order is a change, since that order is shown" {
+  with_server(() => {
+    ann = scene.add_searcher("ann")
+    _ = scene.record(ann, ["bone", "ivory"])
+    (as_recorded, swapped) =
+      (correction(1550, 1700, ["bone", "ivory"]), correction(1550, 1700, ["ivory", "bone"]))
+    expect ann.patch("/fragments/1", swapped).status() == 200
+    expect ann.get("/objects/1").json_at("attribution.materials") == `["ivory","bone"]`
+    expect officer().patch("/fragments/1", as_recorded).status() == 200
+    expect is_for_an_officer(ann.patch("/fragments/1", swapped))
   })
 }
