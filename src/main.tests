@@ -77,6 +77,7 @@ fn listed_objects(query: Str) -> List<Object> {
   objects
 }
 
+data ListedFragment is Json { attribution: Attribution }
 data ListedFit is Json { status: model.Status }
 
 fn Comparison.expect_same_state(self) {
@@ -88,6 +89,8 @@ fn Comparison.expect_same_state(self) {
 
   fragments = officer().get("/fragments")
   expect scene.ids(fragments, "holder_id") == @register.finds.map(one => one.holder_id)
+  expect items<ListedFragment>(fragments).map(one => one.attribution)
+    == @register.finds.map(one => one.attribution)
   expect scene.ids(fragments, "object_id")
     == List.filled_by(@register.finds.size, at => @register.joined_to(at + 1)[0])
   expect items<ListedFit>(officer().get("/fits")).map(fit => fit.status)
@@ -174,7 +177,9 @@ fn random_action(edit rng: Rng, register: Register) -> (Int, Action) {
       (fit.proposed_by, :propose(Edges { one: fit.edges.other, other: fit.edges.one }))
     10..=12 => {
       at = rng.below(finds.size)
-      (finds[at].holder_id, :correct(at + 1, random_attribution(edit rng)))
+      Find { holder_id, attribution, .. } = register.finds[at]
+      sent = if rng.chance(0.2) { attribution } else { random_attribution(edit rng) }
+      (if rng.chance(0.35) { officer_id } else { holder_id }, :correct(at + 1, sent))
     }
     else => {
       (one, other) = (random_side(edit rng), random_side(edit rng))

@@ -6,7 +6,13 @@ pub const officer_id = 1
 
 pub data Attribution is Json { materials: List<Text>, earliest_year: Int, latest_year: Int }
 pub data Spot { place: Text = "Queenhithe", is_public: Bool = false }
-pub data Find { holder_id: Int, attribution: Attribution, spot: Spot = Spot {} }
+
+pub data Find {
+  holder_id: Int,
+  attribution: Attribution,
+  spot: Spot = Spot {},
+  attributed_by: List<Int> = [],  // Whoever has changed its attribution.
+}
 
 // Each side is a fragment's id and an edge's number. A fragment has four edges.
 pub data Edges { one: (Int, Int), other: (Int, Int) }
@@ -269,7 +275,14 @@ fn Register.decide(edit self, caller: Int, id: Int, decision: Decision) -> Outco
 
 fn Register.correct(edit self, caller: Int, id: Int, attribution: Attribution) -> Outcome {
   if caller != officer_id and caller != @finds[id - 1].holder_id { return :not_found }
+  if attribution == @finds[id - 1].attribution { return :changed }
+  is_shared = @joined_to(id).any(other => @finds[other - 1].holder_id != @finds[id - 1].holder_id)
+  if caller != officer_id and (is_shared or @finds[id - 1].attributed_by.has(officer_id)) {
+    return :not_an_officer
+  }
+
   @finds[id - 1].attribution = attribution
+  @finds[id - 1].attributed_by.push(caller)
   @clash_in_object_of(id) else :changed
 }
 
