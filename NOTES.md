@@ -20,6 +20,7 @@ None.
 11. Searching by place only narrows a list. It never adds an item, or changes one, or changes their order.
 12. I'm never given a fragment, or an edge of one, whose find spot doesn't have the text that I asked for.
 13. However many searches one account sends, the register still answers me.
+14. Only a finds officer changes the attribution of a piece in a shared object, or one that an officer has changed.
 
 ## Other rules
 - A searcher lists each material that a fragment could be, which is usually one.
@@ -43,6 +44,9 @@ None.
 - Several proposals may compete for an edge, but the same two edges have only one open fit.
 - A rejected or withdrawn fit stays on record and is final. The same edges can be proposed again.
 - Fits' numbers may have gaps, and an object's `holder_ids` are in no set order.
+- A holder who breaks rule 14 gets 403 `not_an_officer`, after any 400 or 404 and before any 409, and none of that request is saved. They can still change the description, find spot and measurements.
+- An attribution that's sent back as it's shown is no change, whoever sends it. Its materials in another order are one, since that order is saved and shown.
+- An officer's change of an attribution lasts through joins and splits, and even if an officer changes it back. Those made before rule 14 was added don't count.
 - A correction is refused if it would leave the object's fragments with no material or year in common. An officer has to withdraw a fit first.
 - An edge starts unmeasured. Its length and thickness are recorded together, in whole millimetres from 1 to 2,000, even once it's fitted. They never refuse or undo a fit.
 - A measurement that's out of range gets 400 whoever sends it, even for an edge that doesn't exist.

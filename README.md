@@ -48,7 +48,7 @@ Ann and Bo each find a piece of the same jug:
 | `GET /me`, `/accounts`, `/accounts/:id` | Any account | Shows names and roles |
 | `POST /fragments` | A licensed searcher | Records a fragment, whose edges are numbered from 1 to `edge_count` |
 | `GET /fragments`, `/fragments/:id` | Any account | Filters by `object_id`, `holder_id`, `material`, `year` and `place` |
-| `PATCH /fragments/:id` | Its holder or an officer | Corrects its `description` or `attribution` |
+| `PATCH /fragments/:id` | Its holder or an officer | Corrects its `description` or `attribution`. Only an officer changes the attribution while its object is shared, or once an officer has changed it. The holder then gets 403 `not_an_officer` |
 | `PUT /fragments/:id/find_spot` | Its holder | Corrects, publishes or hides its find spot |
 | `GET /fragments/:id/edges` | Any account | Lists its edges, each with any measurement and confirmed `partner` |
 | `PUT`, `DELETE /fragments/:id/edges/:edge` | Its holder or an officer | Records or removes an edge's `length_mm` and `thickness_mm` |
@@ -87,6 +87,11 @@ The proofs cover the code that decides. They can't see inside SQL, and say nothi
 
 It isn't proved that each route applies the first five rules. That a proposal is judged and saved as waiting is only tested. That a confirmation joins, a withdrawal splits and a correction does neither is tested, and checked by the database.
 
+**Proved of corrections:**
+- A searcher's correction only changes a fragment's materials or years if they hold all of its object, and it isn't marked as changed by an officer.
+
+It's only tested that an officer's change leaves that mark, that reordering the materials counts as a change, and that those who may correct are let in.
+
 **Proved of find spots:**
 - When a fragment is recorded, corrected, shown or listed, the reply only has its private find spot if the caller is its holder or a finds officer. Holding another piece of its object isn't enough.
 - To anyone else, the fragment looks the same whatever its private spot says. No request is refused because of a spot that was loaded to be shown.
@@ -111,6 +116,7 @@ Which edges are candidates, their order, and which items a search by place keeps
 - An object has exactly the materials and years that all its fragments allow, which is at least one of each. It has exactly their holders and their count, and the number of the first.
 - Two fragments are in one object exactly when confirmed fits connect them. An object that was saved before this rule was added is only checked when it next changes.
 - A fragment's holder never changes, and a fit is never deleted.
+- The mark of an officer's change to an attribution is never cleared.
 - A measurement has a length and a thickness, each from 1 to 2,000.
 - The first officer has no token besides ADMIN_TOKEN.
 

@@ -46,6 +46,11 @@ pub spec fn Attribution.allows(self, material: Material, year: Int) -> Bool {
   @materials.has(material) and @earliest_year <= year <= @latest_year
 }
 
+// Unlike `==`, this counts the order of the materials, since that's saved and shown.
+pub fn Attribution.is_shown_as(self, other: Attribution) -> Bool {
+  self == other and @materials.keys() == other.materials.keys()
+}
+
 // Returns what both allow, or none if they have no material or no year in common.
 pub fn Attribution.narrowed_by(self, other: Attribution) -> Attribution? {
   claim every material: Material, year: Int {

@@ -212,6 +212,16 @@ pub Migrations is db.Schema {
           primary key (fragment_id, edge))
         """,
     ).ignorable(),
+    // An older build would let a holder overrule an officer, and wouldn't note an officer's change.
+    db.step(
+      "add_is_attributed_by_officer",
+      "alter table fragment add column is_attributed_by_officer boolean not null default false",
+    ).block_rollback(),
+    db_rules.on_update(
+      "officer_keeps_the_attribution",
+      "fragment",
+      "new.is_attributed_by_officer or not old.is_attributed_by_officer",
+    ),
   ]
 }
 

@@ -191,3 +191,30 @@ test "edges that were recorded before measurements start unmeasured, and can be 
       == `[{"edge":1},{"edge":2,"length_mm":40,"thickness_mm":6}]`
   })
 }
+
+test "the database refuses to forget that an officer has changed an attribution" {
+  with_server(() => {
+    _ = scene.record(scene.add_searcher("ann"))
+    _ = scene.officer().patch("/fragments/1", `{"attribution":{"latest_year":1600}}`)
+    expect is_refused_by(
+      "officer_keeps_the_attribution",
+      "update fragment set is_attributed_by_officer = false",
+    )
+  })
+}
+
+test "a fragment from an earlier release is its holder's to redate, unless it's shared" {
+  rows: Sql = """
+    insert into account (name, role, token_hash)
+      values ('ann', 'searcher', sha256('the token of ann')), ('bo', 'searcher', null);
+    with objects as (
+        insert into object values (1, array['jet'], 0, 9, 2, array[2, 3]), (3, array['jet'], 0, 9, 1, array[2])),
+      fits as (insert into fit values (1, 1, 1, 2, 1, 'confirmed', 2, now(), 1, now()))
+    insert into fragment values
+      (1, 1, 2, '', array['jet'], 0, 9, 1), (2, 1, 3, '', array['jet'], 0, 9, 1), (3, 3, 2, '', array['jet'], 0, 9, 1)
+    """
+  test_db.run(main.main, Migrations.steps[..21], inserts: [rows], () => {
+    (ann, body) = (scene.with_token("ann", "the token of ann"), `{"attribution":{"latest_year":5}}`)
+    expect [1, 3].map(id => ann.patch("/fragments/{id}", body).status()) == [403, 200]
+  })
+}

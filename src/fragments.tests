@@ -78,22 +78,24 @@ test "a retry doesn't record a fragment twice, even if a reply is lost" {
 }
 
 test "a correction redates the object, unless its fragments would have nothing in common" {
+  is_shared = each(false, true)
   with_server(() => {
     (ann, bo) = (scene.add_searcher("ann"), scene.add_searcher("bo"))
+    (corrector, other_holder) = if is_shared { (officer(), bo) } else { (ann, ann) }
     rim = scene.record(ann, ["stoneware"], 1500, 1650)
-    _ = scene.join(ann, (rim, 1), (scene.record(bo, ["stoneware"], 1600, 1800), 1))
+    _ = scene.join(ann, (rim, 1), (scene.record(other_holder, ["stoneware"], 1600, 1800), 1))
     expect bo.patch("/fragments/1", `{"description":"mine"}`).status() == 404
     expect officer().patch("/fragments/1", `{"description":"rim"}`).text_at("description") == "rim"
-    expect ann.patch("/fragments/1", `{"attribution":{"latest_year":1700}}`).status() == 200
+    expect corrector.patch("/fragments/1", `{"attribution":{"latest_year":1700}}`).status() == 200
     expect ann.get("/objects/1").int_at("attribution.latest_year") == 1700
 
     before = ann.get("/fragments/1").body
-    expect ann.patch("/fragments/1", `{"attribution":{"latest_year":1599}}`).text_at("code")
+    expect corrector.patch("/fragments/1", `{"attribution":{"latest_year":1599}}`).text_at("code")
       == "no_common_date"
-    expect ann.patch("/fragments/1", `{"attribution":{"materials":["jet"]}}`).text_at("code")
+    expect corrector.patch("/fragments/1", `{"attribution":{"materials":["jet"]}}`).text_at("code")
       == "no_common_material"
-    expect ann.patch("/fragments/1", `{"attribution":{"latest_year":1499}}`).status() == 400
-    expect ann.patch("/fragments/1", `{"holder_id":3}`).status() == 400
+    expect corrector.patch("/fragments/1", `{"attribution":{"latest_year":1499}}`).status() == 400
+    expect corrector.patch("/fragments/1", `{"holder_id":3}`).status() == 400
     expect ann.get("/fragments/1").body == before
   })
 }
@@ -118,16 +120,18 @@ test "a searcher may record 50,000 fragments" {
 }
 
 test "when a correction and a join that clash arrive at once, only one is accepted" {
+  is_by_officer = each(false, true)
   with_server(() => {
     (ann, bo) = (scene.add_searcher("ann"), scene.add_searcher("bo"))
+    corrector = if is_by_officer { officer() } else { ann }
     rim = scene.record(ann, ["stoneware"], 1500, 1800)
     _ = scene.propose(ann, (rim, 1), (scene.record(bo, ["stoneware"], 1700, 1800), 1))
     statuses = simulate(only: [], () => tasks.map_index(2, at => {
       if at == 0 { return scene.confirm(1).status() }
-      ann.patch("/fragments/1", `{"attribution":{"latest_year":1600}}`).status()
+      corrector.patch("/fragments/1", `{"attribution":{"latest_year":1600}}`).status()
     }))
 
-    expect statuses.sorted() == [200, 409]
+    expect [[409, 200], [200, if is_by_officer { 409 } else { 403 }]].any(one => statuses == one)
     expect scene.ids(ann.get("/objects"), "attribution.latest_year")
       == if statuses[0] == 200 { [1800] } else { [1600, 1800] }
   })

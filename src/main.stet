@@ -25,6 +25,7 @@ import ./candidates
 import ./fits
 import ./catalogue
 import ./turns
+import ./register
 
 // A find spot only reaches a reply by way of the functions whose claims say who is shown it. Apart
 // from that, only a search by place reads one, to narrow these two lists.
@@ -49,6 +50,14 @@ claim before access.measurements_to_change(user) inside db.change {
 }
 
 claim never uses access.measurements_to_change except [edges.measure, edges.remove_measurement]
+
+// An attribution is only corrected by the function whose claim says who may do that.
+claim never uses access.fragments_to_correct except [
+  fragments.correct_fragment,
+  access.measurements_to_change,
+]
+
+claim never uses register.reassess except [fragments.save_correction]
 
 fn add_routes(edit router: http.Router<Bearer>) {
   accounts.add_routes(edit router)
