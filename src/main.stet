@@ -59,6 +59,11 @@ claim never uses access.fragments_to_correct except [
 
 claim never uses register.reassess except [fragments.save_correction]
 
+// No route corrects or regroups a fragment until it has locked the objects, in the same
+// transaction.
+claim before fragments.save_correction inside db.change { register.lock_objects_of returned _ }
+claim before access.fragments_to_regroup inside db.change { register.lock_objects_of returned _ }
+
 fn add_routes(edit router: http.Router<Bearer>) {
   accounts.add_routes(edit router)
   fragments.add_routes(edit router)

@@ -23,14 +23,27 @@ pub fn JointRow.joint(self) -> Joint {
   }
 }
 
+// Call this before changing any fragment or object that's already there. Writers that lock in the
+// same order wait their turn. Otherwise they deadlock, which costs a second at every try.
+pub fn lock_objects_of(edit tx: Tx, fragment_ids: [Int]) {
+  ids = object_ids_of(edit tx, fragment_ids)
+  _ = tx.all<Int>(
+    "select id from {access.objects_to_regroup()} where id = any({ids}) order by id for no key update"
+  )
+}
+
+fn object_ids_of(edit tx: Tx, fragment_ids: [Int]) -> List<Int> {
+  tx.all<Int>(
+    "select distinct object_id from {access.fragments()} where id = any({fragment_ids}) order by 1"
+  )
+}
+
 // Some objects, with all of their fragments and confirmed fits.
 data Contents { object_ids: List<Int>, pieces: List<Piece>, confirmed: List<Joint> }
 
 fn load_objects_of(edit tx: Tx, fragment_ids: [Int]) -> Contents {
   fragments = access.fragments()
-  object_ids = tx.all<Int>(
-    "select distinct object_id from {fragments} where id = any({fragment_ids}) order by 1"
-  )
+  object_ids = object_ids_of(edit tx, fragment_ids)
   pieces = tx.all<Piece>("""
     select id, holder_id, edge_count, materials, earliest_year, latest_year
     from {fragments} where object_id = any({object_ids}) order by id
