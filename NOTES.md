@@ -1,7 +1,7 @@
 # Notes
 
 ## Open questions
-None.
+- **Must a decision come within 2 s on an object of several thousand fragments?** We took it that it needn't. With 5,000, a step takes 1 s when nobody else is writing. It took up to 4 s while a holder kept correcting a piece, or kept proposing and withdrawing its fits, though it still succeeded at the first try.
 
 ## What must always hold
 1. A broken edge never has more than one confirmed partner.
@@ -31,6 +31,7 @@ None.
 - Any finds officer manages accounts, so officers are fully trusted: one can issue a token for any account but the first officer's, and act as its owner. An account can't be removed or demoted, so to shut someone out, replace their token, and those of any accounts that they added or issued one for.
 - An account's rate of writes isn't limited, though each write with a new `idempotency-key` keeps its reply for a day. Those replies are unlimited, so one account can fill the disk, which is a known limit.
 - About 100 writes a second is enough. Writers of fragments and fits take turns to commit, so when many change the same few objects, some get 503 and have to try again.
+- While a holder keeps correcting a piece, each step in proposing, confirming and withdrawing its fit succeeds at the first try, within 2 s. The corrections wait their turn. That's so for objects of up to 1,000 fragments, and the open question has larger ones.
 - Everyone who is signed in sees all fragments, measurements, fits, objects and names. Only its searcher and the officers see a licence.
 - A find spot is free text, and is private unless `is_public` is sent as true. A description is never private.
 - The first officer's only token is ADMIN_TOKEN. To replace it, change the setting and restart every copy of the server.

@@ -89,8 +89,9 @@ It isn't proved that each route applies the first five rules. That a proposal is
 
 **Proved of corrections:**
 - A searcher's correction only changes a fragment's materials or years if they hold all of its object, and it isn't marked as changed by an officer.
+- No route corrects, joins or splits fragments without first calling the function that locks objects.
 
-It's only tested that an officer's change leaves that mark, that reordering the materials counts as a change, and that those who may correct are let in.
+It's only tested that an officer's change leaves that mark, that reordering the materials counts as a change, that those who may correct are let in, and that the right objects are locked.
 
 **Proved of find spots:**
 - When a fragment is recorded, corrected, shown or listed, the reply only has its private find spot if the caller is its holder or a finds officer. Holding another piece of its object isn't enough.
@@ -127,6 +128,7 @@ Which edges are candidates, their order, and which items a search by place keeps
 - That a search by place keeps exactly the items whose spot the caller may see and has the text, unchanged and in order. Each holder and the officer make random searches as spots are corrected, published and hidden, and the model says which items of the whole list should be left.
 - That a page of candidates, or of a search by place, comes within a second among 50,000 fragments of four edges. It took up to 0.6 s on four cores, for one caller at a time, with places of 500 ASCII characters. test/large_register.py checks that, and needs psql. NOTES.md says where it's slower.
 - That one account can't keep the others waiting. Every route is sent 20 times at once while the database is stalled. slow/busy_searcher.py, which the gate doesn't run, does it with up to 8,000 real searches among 20 million edges.
+- That a holder who keeps correcting a piece doesn't hold up its fit. test/busy_holder.py times each step, on two real copies of the server.
 - That a replaced token is refused, even in a request that was still arriving.
 - Licences and what a searcher can still do without one, the other permissions, quotas and filters.
 - Requests that race, crashes during a join, a split or a correction, and an object of 1,024 fragments on two real copies of the server.

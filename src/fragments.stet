@@ -107,7 +107,9 @@ fn correct_fragment(user: User, edit tx: Tx, id: Int, patch: http.Patch<Details>
   claim if fails { find_spots.load never returned _ }
 
   before = error.found(tx.find<Correctable>(access.fragments_to_correct(user), id))
-  save_correction(edit tx, user, before, patch.applied_to(before.details))
+  details = patch.applied_to(before.details)
+  register.lock_objects_of(edit tx, [id])
+  save_correction(edit tx, user, before, details)
   show_fragment(user, edit tx, id)
 }
 

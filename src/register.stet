@@ -93,6 +93,7 @@ pub fn check_join(edit tx: Tx, joint: Joint) { _ = plan_join(edit tx, joint) }
 pub fn join(edit tx: Tx, officer: User, joint: Joint) {
   proved require officer.is_officer
 
+  lock_objects_of(edit tx, [joint.first.fragment_id, joint.second.fragment_id])
   (sides, joined) = plan_join(edit tx, joint)
   save_object(edit tx, joined, sides.pieces)
   tx.execute("""
@@ -104,6 +105,7 @@ pub fn join(edit tx: Tx, officer: User, joint: Joint) {
 pub fn separate(edit tx: Tx, officer: User, joint: Joint) {
   proved require officer.is_officer
 
+  lock_objects_of(edit tx, [joint.first.fragment_id])
   whole = load_objects_of(edit tx, [joint.first.fragment_id])
   for part in splitting.split(whole.pieces, whole.confirmed) {
     object = objects.assemble(part) else panic("a part allows all that its whole object did")
