@@ -1,6 +1,6 @@
 import keys
 import tasks
-import server/scenarios { Reply, anonymous, wait }
+import server/scenarios { Reply, TestClient, anonymous, move_clock, wait }
 import ./scene { officer, with_server }
 
 with scenarios
@@ -97,5 +97,75 @@ test "searchers see each other's names, but not their licences" {
     expect bo.get("/accounts/2").body == ann_in_public
     expect bo.get("/accounts").json_at("items.1") == ann_in_public
     expect officer().get("/accounts/2").text_at("licence.number") == "PLA-2"
+  })
+}
+
+// ## The record of tokens
+
+// Each issue's `account_id` and `issued_by`, from all the pages.
+fn token_issues(query: Str = "") -> List<(Int, Int)> {
+  scene.pages(officer(), "/token_issues?{query}").flat_map(page => {
+    (account_ids, issuers) = (scene.ids(page, "account_id"), scene.ids(page, "issued_by"))
+    List.filled_by(issuers.size, at => (account_ids[at], issuers[at]))
+  })
+}
+
+fn issue_token(issuer: TestClient, account_id: Int) -> TestClient {
+  scene.with_token(
+    "account {account_id}",
+    issuer.post("/accounts/{account_id}/token", "").text_at("token"),
+  )
+}
+
+test "officers see who issued each token, oldest first, even once it's replaced" {
+  with_server(() => {
+    (ann, _) = (scene.add_searcher("ann"), scene.add_searcher("bo"))
+    for _ in 4..=6 {
+      _ = officer().post("/accounts", `{"name":"flo","role":"officer"}`)
+    }
+
+    sixth = issue_token(issue_token(issue_token(officer(), 4), 5), 6)
+    move_clock(24h)
+    _ = issue_token(sixth, 5)
+    expect sixth.post("/accounts/1/token", "").status() == 409
+    expect sixth.post("/accounts/99/token", "").status() == 404
+    expect ann.post("/accounts/3/token", "").status() == 403
+
+    for query in ["", "limit=1"] {
+      expect token_issues(query) == [(2, 1), (3, 1), (4, 1), (5, 4), (6, 5), (5, 6)]
+    }
+
+    page = sixth.get("/token_issues")
+    expect page.text_at("items.4.issued_at").starts_with("2027-03-01T09:")
+    issued_at = page.text_at("items.5.issued_at")
+    expect issued_at.starts_with("2027-03-02T09:")
+    expect page.json_at("items.5")
+      == `{"id":6,"account_id":5,"issued_by":6,"issued_at":` + "\"{issued_at}\"}"
+    expect ann.get("/token_issues").status() == 403
+    expect anonymous().get("/token_issues").status() == 401
+  })
+}
+
+test "following the record finds every token that an officer could have got hold of" {
+  with_server(() => {
+    _ = scene.record(scene.add_searcher("ann"))
+    rogue = scene.add_account("rogue", "officer")
+    (_, _, honest) = (
+      scene.add_account("flo", "officer"),
+      scene.add_account("gus", "officer"),
+      scene.add_account("hal", "officer"),
+    )
+    borrowed = issue_token(rogue, 4)
+    held = [rogue, borrowed, issue_token(borrowed, 5), issue_token(borrowed, 2)]
+    expect held.all(client => client.get("/fragments/1").contains("Queenhithe"))
+
+    var reached = Set.of([3])
+    for (account_id, issued_by) in token_issues() {
+      if reached.has(issued_by) { reached.add(account_id) }
+    }
+
+    for id in reached { _ = issue_token(officer(), id) }
+    expect held.all(client => client.get("/fragments/1").status() == 401)
+    expect honest.get("/me").status() == 200
   })
 }
