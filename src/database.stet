@@ -222,6 +222,37 @@ pub Migrations is db.Schema {
       "fragment",
       "new.is_attributed_by_officer or not old.is_attributed_by_officer",
     ),
+    // The hash is there to tie each token to its record. An older build couldn't issue a token.
+    db.step(
+      "create_token_issue",
+      """
+        create table token_issue (
+          id bigint primary key,
+          account_id bigint not null references account,
+          issued_by bigint not null references account,
+          issued_at timestamptz not null,
+          token_hash bytea not null unique)
+        """,
+    ).block_rollback(),
+    db_rules.on_update("token_issue_never_changes", "token_issue", "false"),
+    db_rules.on_delete("token_issue_stays_on_record", "token_issue", "false"),
+    // An `always` rule would refuse the tokens that were issued before there was a record.
+    db_rules.on_insert(
+      "first_token_is_on_record",
+      "account",
+      """
+        new.token_hash is null or exists (
+          select 1 from token_issue where account_id = new.id and token_hash = new.token_hash)
+        """,
+    ),
+    db_rules.on_update(
+      "new_token_is_on_record",
+      "account",
+      """
+        new.token_hash is null or new.token_hash is not distinct from old.token_hash or exists (
+          select 1 from token_issue where account_id = new.id and token_hash = new.token_hash)
+        """,
+    ),
   ]
 }
 

@@ -218,3 +218,16 @@ test "a fragment from an earlier release is its holder's to redate, unless it's 
     expect [1, 3].map(id => ann.patch("/fragments/{id}", body).status()) == [403, 200]
   })
 }
+
+test "the database refuses a token that isn't on record, and any change to the record" {
+  with_server(() => {
+    for name in ["ann", "bo"] { _ = scene.add_account(name, "searcher") }
+    expect is_refused_by("new_token_is_on_record", "update account set token_hash = 'hash' where id = 2")
+    expect is_refused_by(
+      "first_token_is_on_record",
+      "insert into account (name, role, token_hash) values ('flo', 'officer', 'hash')",
+    )
+    expect is_refused_by("token_issue_never_changes", "update token_issue set issued_by = 3")
+    expect is_refused_by("token_issue_stays_on_record", "delete from token_issue where id = 1")
+  })
+}
