@@ -21,6 +21,7 @@
 12. I'm never given a fragment, or an edge of one, whose find spot doesn't have the text that I asked for.
 13. However many searches one account sends, the register still answers me.
 14. Only a finds officer changes the attribution of a piece in a shared object, or one that an officer has changed.
+15. Every token that's issued is on record with who issued it, and nobody can remove or change that record.
 
 ## Other rules
 - A searcher lists each material that a fragment could be, which is usually one.
@@ -28,7 +29,8 @@
 - A private find spot is for the fragment's holder and the finds officers. Holding another piece of the same object gives no right to it.
 - A fit is proposed by a licensed searcher who holds at least one of its two fragments. The other holder isn't asked.
 - Only a finds officer withdraws a confirmed fit.
-- Any finds officer manages accounts, so officers are fully trusted: one can issue a token for any account but the first officer's, and act as its owner. An account can't be removed or demoted, so to shut someone out, replace their token, and those of any accounts that they added or issued one for.
+- Any finds officer manages accounts, so officers are fully trusted: one can issue a token for any account but the first officer's, and act as its owner. An account can't be removed or demoted, so someone is shut out by replacing tokens, as README.md says.
+- Only officers read the record of tokens, and it starts with the release that added it. A request for a token that's refused leaves no record.
 - An account's rate of writes isn't limited, though each write with a new `idempotency-key` keeps its reply for a day. Those replies are unlimited, so one account can fill the disk, which is a known limit.
 - About 100 writes a second is enough. Writers of fragments and fits take turns to commit, so when many change the same few objects, some get 503 and have to try again.
 - While a holder keeps correcting a piece, each step in proposing, confirming and withdrawing its fit succeeds at the first try, within 2 s. The corrections wait their turn. That's so for objects of up to 1,000 fragments, and the open question has larger ones.

@@ -44,6 +44,7 @@ Ann and Bo each find a piece of the same jug:
 |-|-|-|
 | `POST /accounts` | An officer | Adds a `searcher` or an `officer` |
 | `POST /accounts/:id/token` | An officer | Issues a token, which ends the last one. Account 1's is ADMIN_TOKEN, so it gets 409 |
+| `GET /token_issues` | An officer | Lists every token issued, replaced or not, oldest first, with its `id`, `account_id`, `issued_by` and `issued_at` |
 | `PUT /accounts/:id/licence` | An officer | Records or renews a licence. A past date revokes it |
 | `GET /me`, `/accounts`, `/accounts/:id` | Any account | Shows names and roles |
 | `POST /fragments` | A licensed searcher | Records a fragment, whose edges are numbered from 1 to `edge_count` |
@@ -67,6 +68,17 @@ A candidate is an edge with which a fit could be proposed now, unless that fit h
 `place` keeps the fragments, or the candidates, whose own find spot has that text anywhere in it. A to Z match in either case, and every other character only matches itself. It only looks in the spots that the caller may see, so **a searcher never finds someone else's fragment by a private spot.**
 
 A refused fit gets 409, with one of these as its `code`: `same_fragment`, `no_such_edge`, `edge_taken`, `no_common_material`, `no_common_date`, `already_proposed`, `wrong_status` or `over_quota`.
+
+### Shutting someone out
+
+An officer sees each token that they issue, so they may have more than their own.
+
+1. Replace their token, with `POST /accounts/:id/token`. If they knew ADMIN_TOKEN, change that and restart every copy, and treat account 1 as theirs too.
+2. Read `GET /token_issues`, and replace the token of each `account_id` whose `issued_by` is their account.
+3. They could have used those tokens to issue more. So do the same for each token that was issued by one of those accounts while they could use it, and so on. Follow a token even if it has since been replaced.
+4. Read the list again, since they may have issued more meanwhile, even for an account that you've already done. Repeat until it shows no more, and then give the new tokens to their owners.
+
+**Tokens that were issued before the list was added aren't in it.** If they were an officer before then, also replace every token that isn't listed, and follow what those accounts have issued.
 
 ### Sending many requests at once
 
@@ -120,6 +132,7 @@ Which edges are candidates, their order, and which items a search by place keeps
 - The mark of an officer's change to an attribution is never cleared.
 - A measurement has a length and a thickness, each from 1 to 2,000.
 - The first officer has no token besides ADMIN_TOKEN.
+- Each new token has a record of its issue, which is never changed or deleted. That doesn't stop the database's owner from emptying the table or dropping the rule.
 
 **Only tested:**
 - That no route gives a private find spot away. Every route is tried by the holder of another piece, who has to get the same replies wherever the private one was found, even to searches by place. That's done after a join and after a split, for a spot that was always private and for one that was published and then hidden.
@@ -129,6 +142,7 @@ Which edges are candidates, their order, and which items a search by place keeps
 - That a page of candidates, or of a search by place, comes within a second among 50,000 fragments of four edges. It took up to 0.6 s on four cores, for one caller at a time, with places of 500 ASCII characters. test/large_register.py checks that, and needs psql. NOTES.md says where it's slower.
 - That one account can't keep the others waiting. Every route is sent 20 times at once while the database is stalled. slow/busy_searcher.py, which the gate doesn't run, does it with up to 8,000 real searches among 20 million edges.
 - That a holder who keeps correcting a piece doesn't hold up its fit. test/busy_holder.py times each step, on two real copies of the server.
+- That a token's record names the officer who asked for it, and that only officers read those records. An officer who keeps issuing tokens can't delay their own replacement, or finish issuing one after it.
 - That a replaced token is refused, even in a request that was still arriving.
 - Licences and what a searcher can still do without one, the other permissions, quotas and filters.
 - Requests that race, crashes during a join, a split or a correction, and an object of 1,024 fragments on two real copies of the server.

@@ -114,6 +114,22 @@ pub fn accounts_to_manage(_: Officer) -> sql.Writable<Accounts, sql.Everyone> { 
 
 pub fn accounts() -> sql.Rows<Accounts> { Accounts.rows().read_only() }
 
+pub type TokenIssues {}
+TokenIssues is tables.Shared { name = "token_issue" }
+
+pub fn token_issues(_: Officer) -> sql.Rows<TokenIssues> { TokenIssues.rows().read_only() }
+
+// Each record is numbered from the one before, and not by a sequence. So they're committed in
+// order, and a token that has been replaced can't still finish issuing another.
+pub fn record_token_issue(edit tx: Tx, officer: Officer, account_id: Int, token_hash: [u8; 32]) {
+  issues = TokenIssues.rows()
+  last_id = tx.one<Int>("select id from {issues} order by id desc limit 1") else 0
+  tx.execute("""
+    insert into {issues} (id, account_id, issued_by, issued_at, token_hash)
+    values ({last_id + 1}, {account_id}, {officer.user.id}, clock_timestamp(), {token_hash})
+    """)
+}
+
 pub type Licences {}
 Licences is tables.Shared { name = "licence" }
 

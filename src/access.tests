@@ -24,12 +24,14 @@ fn set_up_searcher(name: Str) -> Customer {
     people: [scene.add_account("{name}'s officer", "officer"), searcher],
     refused: [
       (searcher, "POST PUT /accounts/*"),
+      (searcher, "GET /token_issues"),
       (searcher, "POST /fits/:id/confirm /fits/:id/reject"),
     ],
     never_sees: [([searcher], "select place from find_spot where place like 'Wapping%'")],
     never_changes: [
       ([searcher], "select account::text from account"),
       ([searcher], "select * from licence"),
+      ([searcher], "select token_issue::text from token_issue"),
       (
         [searcher],
         "select * from fragment join find_spot on fragment_id = id where holder_id <> {id}",

@@ -21,6 +21,7 @@ pub fn add_routes(edit router: http.Router<Bearer>) {
 
   // A token is never stored, so a retry can't be sent the same one. It gets a new one.
   router.change("POST /accounts/:id/token", replace_token, key: :ignored)
+  router.read("GET /token_issues", list_token_issues)
 }
 
 type Name = Text where not it.is_blank() and it.char_count() <= 200, "must be 1 to 200 characters"
@@ -44,11 +45,21 @@ fn replace_token(officer: Officer, edit tx: Tx, id: Int) -> http.Response {
     )
   }
 
+  _ = error.found(tx.find<Account>(access.accounts(), id))
   token = auth.new_token()
+
+  // The record goes first, so that issuers wait for its number before they've locked any account.
+  access.record_token_issue(edit tx, officer, id, token.hash)
   tx.must_change(
     "update {access.accounts_to_manage(officer)} set token_hash = {token.hash} where id = {id}"
   )
   http.json_with_token(201, "token", token)
+}
+
+data TokenIssue is Json, Row { id: Int, account_id: Int, issued_by: Int, issued_at: Moment }
+
+fn list_token_issues(officer: Officer, paging: owned.Wanted<100>) -> Page<TokenIssue> {
+  db.page<TokenIssue>(access.token_issues(officer), "id", paging.page())
 }
 
 fn list_accounts(_: User, paging: owned.Wanted<100>) -> Page<Account> {

@@ -169,3 +169,16 @@ test "following the record finds every token that an officer could have got hold
     expect honest.get("/me").status() == 200
   })
 }
+
+test "a token that's being replaced can't issue another after that's on record" {
+  with_server(() => {
+    (_, rogue) = (scene.add_searcher("ann"), scene.add_account("rogue", "officer"))
+    statuses = simulate(only: [], () => tasks.map_index(2, at => {
+      if at == 0 { return officer().post("/accounts/3/token", "").status() }
+      rogue.post("/accounts/2/token", "").status()
+    }))
+
+    expect statuses == [201, 201] or statuses == [201, 401]
+    expect token_issues()[2..] == if statuses[1] == 201 { [(2, 3), (3, 1)] } else { [(3, 1)] }
+  })
+}

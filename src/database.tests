@@ -222,12 +222,27 @@ test "a fragment from an earlier release is its holder's to redate, unless it's 
 test "the database refuses a token that isn't on record, and any change to the record" {
   with_server(() => {
     for name in ["ann", "bo"] { _ = scene.add_account(name, "searcher") }
-    expect is_refused_by("new_token_is_on_record", "update account set token_hash = 'hash' where id = 2")
+    expect is_refused_by(
+      "new_token_is_on_record",
+      "update account set token_hash = 'hash' where id = 2",
+    )
     expect is_refused_by(
       "first_token_is_on_record",
       "insert into account (name, role, token_hash) values ('flo', 'officer', 'hash')",
     )
     expect is_refused_by("token_issue_never_changes", "update token_issue set issued_by = 3")
     expect is_refused_by("token_issue_stays_on_record", "delete from token_issue where id = 1")
+  })
+}
+
+test "a token from before the record still works, and isn't listed" {
+  rows: Sql = """
+    insert into account (name, role, token_hash) values ('flo', 'officer', sha256('the token of flo'))
+    """
+  test_db.run(main.main, Migrations.steps[..21], inserts: [rows], () => {
+    flo = scene.with_token("flo", "the token of flo")
+    expect scene.ids(flo.get("/token_issues")) == []
+    expect flo.post("/accounts/2/token", "").status() == 201
+    expect scene.ids(scene.officer().get("/token_issues"), "issued_by") == [2]
   })
 }

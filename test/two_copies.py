@@ -1,8 +1,9 @@
 #!/usr/bin/env python3
 """Runs two copies of the built server on one database, with races and large inputs."""
+import time
 from concurrent.futures import ThreadPoolExecutor
 
-from service import OFFICER, add_searcher, call, record, running, succeed
+from service import OFFICER, add_searcher, call, record, running, succeed, succeed_within
 
 LARGE_OBJECT_SIZE = 1024  # a power of two
 
@@ -27,6 +28,35 @@ def only_one_rival_gets_an_edge():
 
     shared = succeed(ann, "GET", "/objects?shared=true")["items"]
     assert [item["fragment_count"] for item in shared] == [2] * 10, shared
+
+
+def tokens_issued_at_once_are_all_on_record():
+    before = succeed(OFFICER, "GET", "/token_issues")["items"]
+    new = {"name": "flo", "role": "searcher"}
+    accounts = [succeed(OFFICER, "POST", "/accounts", new)["id"] for _ in range(80)]
+    with ThreadPoolExecutor(8) as pool:
+        list(pool.map(lambda id: succeed(OFFICER, "POST", f"/accounts/{id}/token", copy=id % 2), accounts))
+
+    added = succeed(OFFICER, "GET", "/token_issues")["items"][len(before) :]
+    assert sorted(item["account_id"] for item in added) == accounts, added
+
+
+def an_officer_who_keeps_issuing_tokens_is_shut_out_promptly():
+    new = {"name": "gus", "role": "officer"}
+    rogue, *others = [succeed(OFFICER, "POST", "/accounts", new)["id"] for _ in range(9)]
+
+    def keep_issuing(token, account):
+        while call(token, "POST", f"/accounts/{account}/token", copy=account % 2)[0] != 401:
+            assert time.monotonic() < deadline
+
+    for _ in range(10):
+        token = succeed(OFFICER, "POST", f"/accounts/{rogue}/token")["token"]
+        deadline = time.monotonic() + 30
+        with ThreadPoolExecutor(8) as pool:
+            issuers = pool.map(keep_issuing, [token] * 8, others)
+            time.sleep(0.1)
+            succeed_within(2, OFFICER, "POST", f"/accounts/{rogue}/token")
+            list(issuers)
 
 
 def a_page_of_the_largest_fragments_is_listed():
@@ -65,5 +95,7 @@ def a_large_ring_is_joined_and_cut_in_half():
 
 with running(copies=2):
     only_one_rival_gets_an_edge()
+    tokens_issued_at_once_are_all_on_record()
+    an_officer_who_keeps_issuing_tokens_is_shut_out_promptly()
     a_page_of_the_largest_fragments_is_listed()
     a_large_ring_is_joined_and_cut_in_half()
