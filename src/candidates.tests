@@ -185,3 +185,21 @@ test "the joined attribution is the object's once it's joined, whichever side as
     expect foretold.all(attribution => attribution == ann.get("/objects/1").json_at("attribution"))
   })
 }
+
+test "an empty within_mm is taken as left out" {
+  with_server(() => {
+    (ann, bo) = (scene.add_searcher("ann"), scene.add_searcher("bo"))
+    for holder in [ann, bo] { _ = scene.record(holder) }
+    _ = scene.record(ann, ["stoneware"], 1600, 1650)
+    _ = scene.measure(ann, (1, 1), 40, 6)
+    _ = scene.measure(bo, (2, 1), 44, 7)
+    _ = scene.measure(bo, (2, 2), 45, 7)
+
+    page = ann.get("{path((1, 1))}?within_mm=")
+    expect page.body == ann.get(path((1, 1))).body and page.int_at("items.0.difference_mm") == 5
+    expect offered((1, 1), "within_mm=") == "2/1 2/3 2/4 3/1 3/2 3/3 3/4"
+    for query in ["within_mm=x", "within_mm=4001", "within_mm=&place="] {
+      expect ann.get("{path((1, 1))}?{query}").status() == 400
+    }
+  })
+}
