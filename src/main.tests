@@ -2,7 +2,7 @@
 import json { Json }
 import keys
 import random { Rng }
-import server/scenarios { Reply, TestClient, kill, start }
+import server/scenarios { Reply, TestClient, fill_in_path, kill, served_routes, start }
 import ./model { Action, Attribution, Edges, Find, Object, Outcome, Register, officer_id }
 import ./scene { officer, with_server }
 
@@ -358,4 +358,23 @@ test "a correction is saved whole or not at all, whatever fails" {
   set_time_limit(5m)
   narrower = Attribution { materials: ["antler"], earliest_year: 4, latest_year: 5 }
   expect_saved_whole_or_not_at_all(:correct(1, narrower))
+}
+
+// A list ignores the names that it doesn't know, so each is tried with them all.
+test "every list takes an empty filter as left out, apart from a place" {
+  with_server(() => {
+    var both = Comparison()
+    _ = both.act(2, :propose(Edges { one: (1, 1), other: (3, 1) }))
+    names: List<Str> = [
+      "after", "fragment_id", "holder_id", "material", "object_id", "shared", "status", "within_mm",
+      "year",
+    ]
+    for (method, pattern) in served_routes() {
+      if method != "GET" { continue }
+      path = fill_in_path(pattern, ["1"])[0]
+      whole = officer().get(path)
+      expect whole.status() == 200
+      for name in names { expect officer().get("{path}?{name}=").body == whole.body }
+    }
+  })
 }
