@@ -57,7 +57,7 @@
 - A pair that's left out of the candidates for an earlier fit, or for its measurements, can still be proposed by hand.
 - A search by `place` looks in the find spots that the caller may see: the public ones, their own, and for an officer all of them. So it never finds someone else's private spot, and its reply doesn't say that any were left out. A correction counts at once, and so does hiding a spot.
 - A find spot matches if the text is anywhere in its `place`. A to Z match in either case, every other character matches only itself, and nothing is trimmed. For a candidate, only its own fragment's spot counts.
-- A `place` to search for has 1 to 500 characters and isn't blank. An empty one gets 400, though the other filters take an empty value as left out.
+- A `place` to search for has 1 to 500 characters and isn't blank. An empty one gets 400, though the other filters take an empty value as left out. `limit` isn't a filter, and an empty one gets 400.
 - Among 50,000 fragments of four edges, any page of fragments, edges or candidates comes within a second, with or without `place`, apart from the known limits below.
 - A search needn't be quick among places that were written to slow it, which is a known limit. If all 50,000 places are one character repeated 500 times, a search for 250 characters that nearly match takes 2.5 s, or 9 s if they're emoji.
 - Candidates needn't be quick among fragments that have hundreds of edges, whether or not those agree with the edge asked about, which is a known limit. A page takes about a second for a million edges whose objects agree with the one asked about, and 7 s for ten million. One searcher could record 50 million, and a page then gets 504 after 30 s. An officer can get such fragments out of the way by correcting their attribution, though until Postgres next analyzes the tables, a page can still take 10 s.

@@ -63,7 +63,7 @@ Ann and Bo each find a piece of the same jug:
 
 A list has up to 100 `items`, or `limit`. Pass its `next` as `after` for the following page. src/attribution.stet lists the materials.
 
-A candidate is an edge with which a fit could be proposed now, unless that fit has been rejected, or withdrawn after being confirmed. If both are measured, `difference_mm` is the gap between their lengths plus the gap between their thicknesses, and it's at most `within_mm`, which is 5 unless given and can be 0 to 4,000. `joined_attribution` is what the resulting object would have.
+A candidate is an edge with which a fit could be proposed now, unless that fit has been rejected, or withdrawn after being confirmed. If both are measured, `difference_mm` is the gap between their lengths plus the gap between their thicknesses, and it's at most `within_mm`, which can be 0 to 4,000, and is 5 if it's left out or empty. `joined_attribution` is what the resulting object would have.
 
 `place` keeps the fragments, or the candidates, whose own find spot has that text anywhere in it. A to Z match in either case, and every other character only matches itself. It only looks in the spots that the caller may see, so **a searcher never finds someone else's fragment by a private spot.**
 

@@ -18,10 +18,12 @@ pub fn add_routes(edit router: http.Router<Bearer>) {
 }
 
 const max_difference = 4000
+const default_difference = 5
 
 type Difference = Int where 0 <= it <= max_difference
 
-data Filter is http.Query { within_mm: Difference = 5 }
+// Only an optional takes an empty value as left out.
+data Filter is http.Query { within_mm: Difference? = none }
 
 // The edge that's asked about. `attribution` is its whole object's.
 data Asked is Row {
@@ -71,7 +73,8 @@ fn list_candidates(
 
   asked = find_free_edge(edit tx, Edge { fragment_id: id, number: edge })
   plan_for_one_pass(edit tx)
-  rows = ranked(candidates_for(asked, search.fragments_for(user), filter.within_mm))
+  within_mm = filter.within_mm else default_difference
+  rows = ranked(candidates_for(asked, search.fragments_for(user), within_mm))
   page = tx.page<Ranked>(rows, "never_null, rank, fragment_id, edge", paging.page())
   Page { items: page.items.map(item => item.candidate.shown(asked)), next: page.next }
 }
