@@ -100,10 +100,10 @@ The proofs cover the code that decides. They can't see inside SQL, and say nothi
 It isn't proved that each route applies the first five rules. That a proposal is judged and saved as waiting is only tested. That a confirmation joins, a withdrawal splits and a correction does neither is tested, and checked by the database.
 
 **Proved of corrections:**
-- A searcher's correction only changes a fragment's materials or years if they hold all of its object, and it isn't marked as changed by an officer.
+- A searcher's correction of a fragment's materials or years is only accepted if they hold all of its object, and it isn't marked as changed by an officer.
 - No route corrects, joins or splits fragments without first calling the function that locks objects.
 
-It's only tested that an officer's change leaves that mark, that reordering the materials counts as a change, that those who may correct are let in, and that the right objects are locked.
+It's only tested that a refused correction saves nothing, that an officer's change leaves that mark, that reordering the materials counts as a change, that those who may correct are let in, and that the right objects are locked.
 
 **Proved of find spots:**
 - When a fragment is recorded, corrected, shown or listed, the reply only has its private find spot if the caller is its holder or a finds officer. Holding another piece of its object isn't enough.

@@ -106,6 +106,9 @@ fn correct_fragment(user: User, edit tx: Tx, id: Int, patch: http.Patch<Details>
   claim if succeeds { result.is_safe_for(user) }
   claim if fails { find_spots.load never returned _ }
 
+  // A refusal is never swallowed, since it's what undoes the save.
+  claim if succeeds { save_correction(_, user, _, _) returned _ }
+
   before = error.found(tx.find<Correctable>(access.fragments_to_correct(user), id))
   details = patch.applied_to(before.details)
   register.lock_objects_of(edit tx, [id])

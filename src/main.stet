@@ -51,7 +51,8 @@ claim before access.measurements_to_change(user) inside db.change {
 
 claim never uses access.measurements_to_change except [edges.measure, edges.remove_measurement]
 
-// An attribution is only corrected by the function whose claim says who may do that.
+// Only one route corrects a fragment, and only the function whose claim says who may change an
+// attribution passes that on to the object.
 claim never uses access.fragments_to_correct except [
   fragments.correct_fragment,
   access.measurements_to_change,
