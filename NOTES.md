@@ -1,8 +1,5 @@
 # Notes
 
-## Open questions
-- **Must a decision come within 2 s on an object of several thousand fragments?** We took it that it needn't. With 5,000, a step takes 1 s when nobody else is writing. It took up to 4 s while a holder kept correcting a piece, or kept proposing and withdrawing its fits, though it still succeeded at the first try.
-
 ## What must always hold
 1. A broken edge never has more than one confirmed partner.
 2. An object's fragments always have a material and a year in common, and the object shows exactly those that they all allow.
@@ -31,9 +28,7 @@
 - Only a finds officer withdraws a confirmed fit.
 - Any finds officer manages accounts, so officers are fully trusted: one can issue a token for any account but the first officer's, and act as its owner. An account can't be removed or demoted, so someone is shut out by replacing tokens, as README.md says.
 - Only officers read the record of tokens, and it starts with the release that added it. A request for a token that's refused leaves no record.
-- An account's rate of writes isn't limited, though each write with a new `idempotency-key` keeps its reply for a day. Those replies are unlimited, so one account can fill the disk, which is a known limit.
-- About 100 writes a second is enough. Writers of fragments and fits take turns to commit, so when many change the same few objects, some get 503 and have to try again.
-- While a holder keeps correcting a piece, each step in proposing, confirming and withdrawing its fit succeeds at the first try, within 2 s. The corrections wait their turn. That's so for objects of up to 1,000 fragments, and the open question has larger ones.
+- While a holder keeps correcting a piece, each step in proposing, confirming and withdrawing its fit succeeds at the first try, within 2 s. The corrections wait their turn.
 - Everyone who is signed in sees all fragments, measurements, fits, objects and names. Only its searcher and the officers see a licence.
 - A find spot is free text, and is private unless `is_public` is sent as true. A description is never private.
 - The first officer's only token is ADMIN_TOKEN. To replace it, change the setting and restart every copy of the server.
@@ -58,9 +53,17 @@
 - A search by `place` looks in the find spots that the caller may see: the public ones, their own, and for an officer all of them. So it never finds someone else's private spot, and its reply doesn't say that any were left out. A correction counts at once, and so does hiding a spot.
 - A find spot matches if the text is anywhere in its `place`. A to Z match in either case, every other character matches only itself, and nothing is trimmed. For a candidate, only its own fragment's spot counts.
 - A `place` to search for has 1 to 500 characters and isn't blank. An empty one gets 400, though the other filters take an empty value as left out. `limit` isn't a filter, and an empty one gets 400.
-- Among 50,000 fragments of four edges, any page of fragments, edges or candidates comes within a second, with or without `place`, apart from the known limits below.
-- A search needn't be quick among places that were written to slow it, which is a known limit. If all 50,000 places are one character repeated 500 times, a search for 250 characters that nearly match takes 2.5 s, or 9 s if they're emoji.
-- Candidates needn't be quick among fragments that have hundreds of edges, whether or not those agree with the edge asked about, which is a known limit. A page takes about a second for a million edges whose objects agree with the one asked about, and 7 s for ten million. One searcher could record 50 million, and a page then gets 504 after 30 s. An officer can get such fragments out of the way by correcting their attribution, though until Postgres next analyzes the tables, a page can still take 10 s.
+- Among 50,000 fragments of four edges, any page of fragments, edges or candidates comes within a second, with or without `place`.
 - A fragment can't be deleted, and its number of edges can't be changed.
 - A searcher may record 50,000 fragments and propose 100,000 fits. A fragment has up to 1,000 edges. In characters, a description has up to 2,000, a find spot 500, a name 200 and a licence number 100.
-- While one account sends many slow requests, other accounts' ordinary reads and writes are answered within 2 s. That account's own may wait or get 429, as README.md says, but never get 429 if it sends one at a time. Four accounts that do so together can still fill a copy's connections.
+- While one account sends many slow requests, other accounts' ordinary reads and writes are answered within 2 s. That account's own may wait or get 429, as README.md says, but never get 429 if it sends one at a time.
+
+## Known limits
+These are accepted, and are exceptions to the times above.
+
+- A decision needn't come within 2 s on an object of more than 1,000 fragments. With 5,000, a step takes 1 s when nobody else is writing. It took up to 4 s while a holder kept correcting a piece, or kept proposing and withdrawing its fits, though it still succeeded at the first try.
+- About 100 writes a second is enough. Writers of fragments and fits take turns to commit, so when many change the same few objects, some get 503 and have to try again.
+- One account can fill the disk. Its rate of writes isn't limited, and each write with a new `idempotency-key` keeps its reply for a day.
+- Four accounts that send slow requests together can fill a copy's database connections.
+- A search needn't be quick among places that were written to slow it. If all 50,000 places are one character repeated 500 times, a search for 250 characters that nearly match takes 2.5 s, or 9 s if they're emoji.
+- Candidates needn't be quick among fragments that have hundreds of edges, whether or not those agree with the edge asked about. A page takes about a second for a million edges whose objects agree with the one asked about, and 7 s for ten million. One searcher could record 50 million, and a page then gets 504 after 30 s. An officer can get such fragments out of the way by correcting their attribution, though until Postgres next analyzes the tables, a page can still take 10 s.

@@ -1,6 +1,6 @@
 # Fragments That Fit Together
 
-A register of river finds, as an HTTP service on Postgres. Licensed searchers record fragments and propose fits between their broken edges. When a finds officer confirms a fit, the fragments become one object with a narrower date, and when the fit is withdrawn they come apart again. To help find a fit, edges can be measured, and the register lists each one's possible partners. NOTES.md has the open questions and the finer rules.
+A register of river finds, as an HTTP service on Postgres. Licensed searchers record fragments and propose fits between their broken edges. When a finds officer confirms a fit, the fragments become one object with a narrower date, and when the fit is withdrawn they come apart again. To help find a fit, edges can be measured, and the register lists each one's possible partners. NOTES.md has the finer rules and the known limits.
 
 ## Running it
 
