@@ -1,4 +1,3 @@
-import json
 import keys
 import server/scenarios { TestClient, anonymous }
 import ./scene { officer, with_server }
@@ -6,8 +5,9 @@ import ./scene { officer, with_server }
 with scenarios
 with Keys, keys.KeyChecks = scene.fake_keys()
 
-// Returns Ann, who holds fragment 1, and Bo, who holds the other three.
-fn record_four_fragments() -> (TestClient, TestClient) {
+// Returns Ann, who holds fragment 1, and Bo, who holds 2 to 4. Only edges 1/2 and 3/2 are
+// unmeasured.
+fn record_measured_fragments() -> (TestClient, TestClient) {
   (ann, bo) = (scene.add_searcher("ann"), scene.add_searcher("bo"))
   _ = scene.record(ann, ["stoneware"], 1550, 1700, edge_count: 2)
   _ = scene.record(bo, ["stoneware", "earthenware"], 1620, 1750, edge_count: 2)
@@ -31,16 +31,12 @@ fn path(edge: (Int, Int)) -> Text { "/fragments/{edge.0}/edges/{edge.1}/candidat
 fn offered(edge: (Int, Int), query: Str = "") -> Text { scene.offered(officer(), edge, query) }
 
 fn stoneware(earliest_year: Int, latest_year: Int) -> Text {
-  json.object()
-    .put("materials", ["stoneware"])
-    .put("earliest_year", earliest_year)
-    .put("latest_year", latest_year)
-    .finish()
+  scene.attribution(["stoneware"], earliest_year, latest_year).finish()
 }
 
 test "the closest edge comes first, and one that's unmeasured comes last" {
   with_server(() => {
-    (ann, bo) = record_four_fragments()
+    (ann, bo) = record_measured_fragments()
     _ = bo.patch("/fragments/3", `{"description":"handle"}`)
     page = ann.get(path((1, 1)))
     expect page.int_at("items.size") == 3
@@ -63,7 +59,7 @@ test "the closest edge comes first, and one that's unmeasured comes last" {
 
 test "every account gets the same candidates, with no find spot" {
   with_server(() => {
-    (ann, bo) = record_four_fragments()
+    (ann, bo) = record_measured_fragments()
     _ = bo.put("/fragments/2/find_spot", `{"place":"Bankside","is_public":true}`)
     page = ann.get(path((1, 1)))
     expect not ["find_spot", "Queenhithe", "Bankside"].any(text => page.contains(text))
@@ -77,7 +73,7 @@ test "every account gets the same candidates, with no find spot" {
 
 test "pairs that can't be compared go by fragment and edge" {
   with_server(() => {
-    (ann, bo) = record_four_fragments()
+    (ann, bo) = record_measured_fragments()
     expect ["", "limit=1"].all(query => offered((1, 2), query) == "2/1 2/2 3/1 3/2")
     expect not ann.get(path((1, 2))).contains("difference_mm")
     expect ann.get(path((1, 2))).int_at("items.0.length_mm") == 42
@@ -89,7 +85,7 @@ test "pairs that can't be compared go by fragment and edge" {
 
 test "candidates follow a join and a split, and a disproved fit isn't offered again" {
   with_server(() => {
-    (ann, _) = record_four_fragments()
+    (ann, _) = record_measured_fragments()
     fit = scene.join(ann, (1, 2), (2, 2))
     expect offered((1, 1)) == "2/1" and scene.ids(ann.get(path((1, 1))), "object_id") == [1]
     expect offered((3, 1)) == ""
@@ -109,7 +105,7 @@ test "candidates follow a join and a split, and a disproved fit isn't offered ag
 
 test "a pair is left out while it's proposed, and for good once it's rejected" {
   with_server(() => {
-    (ann, _) = record_four_fragments()
+    (ann, _) = record_measured_fragments()
     fit = scene.propose(ann, (1, 1), (3, 1)).int_at("id")
     expect offered((1, 1)) == "2/1 3/2" and offered((1, 2)) == "2/1 2/2 3/1 3/2"
     expect scene.withdraw(ann, fit).status() == 200
@@ -128,8 +124,8 @@ test "a pair is left out while it's proposed, and for good once it's rejected" {
 
 test "candidates follow a correction and a new measurement" {
   with_server(() => {
-    (ann, bo) = record_four_fragments()
-    expect bo.patch("/fragments/4", "\{\"attribution\":{stoneware(1700, 1800)}}").status() == 200
+    (ann, bo) = record_measured_fragments()
+    expect bo.patch("/fragments/4", scene.correction(1700, 1800)).status() == 200
     expect offered((1, 1)) == "4/1 3/1 2/1 3/2"
     page = ann.get(path((1, 1)))
     expect page.int_at("items.0.difference_mm") == 0
@@ -142,7 +138,7 @@ test "candidates follow a correction and a new measurement" {
 
 test "measurements never refuse or undo a fit" {
   with_server(() => {
-    (ann, bo) = record_four_fragments()
+    (ann, bo) = record_measured_fragments()
     fit = scene.join(ann, (1, 1), (2, 2))
     expect scene.measure(bo, (2, 2), 90, 6).status() == 204
     expect ann.get("/fits/{fit}").text_at("status") == "confirmed"
@@ -152,7 +148,7 @@ test "measurements never refuse or undo a fit" {
 
 test "an edge is still offered after its holder's licence has ended" {
   with_server(() => {
-    (ann, _) = record_four_fragments()
+    (ann, _) = record_measured_fragments()
     _ = scene.set_licence(2, "2027-02-28")
     for caller in [ann, officer()] { expect scene.measure(caller, (1, 2), 90, 6).status() == 204 }
     expect offered((3, 1)) == "1/1"
@@ -161,7 +157,7 @@ test "an edge is still offered after its holder's licence has ended" {
 
 test "candidates need an edge that exists, and a difference from 0 to 4,000" {
   with_server(() => {
-    (ann, bo) = record_four_fragments()
+    (ann, bo) = record_measured_fragments()
     expect [(1, 0), (1, 3), (5, 1)].all(edge => ann.get(path(edge)).status() == 404)
     for query in ["within_mm=-1", "within_mm=4001", "within_mm=2.5", "limit=0", "after=2"] {
       expect ann.get("{path((1, 1))}?{query}").status() == 400
@@ -188,9 +184,7 @@ test "the joined attribution is the object's once it's joined, whichever side as
 
 test "an empty within_mm is taken as left out" {
   with_server(() => {
-    (ann, bo) = (scene.add_searcher("ann"), scene.add_searcher("bo"))
-    for holder in [ann, bo] { _ = scene.record(holder) }
-    _ = scene.record(ann, ["stoneware"], 1600, 1650)
+    (ann, bo) = scene.record_matching_stoneware()
     _ = scene.measure(ann, (1, 1), 40, 6)
     _ = scene.measure(bo, (2, 1), 44, 7)
     _ = scene.measure(bo, (2, 2), 45, 7)

@@ -130,8 +130,8 @@ test "the query for find spots leaves out those that are private to someone else
 
 // ## Searching by place
 
-// Returns Ann, who holds fragment 1, and Bo, who holds the other four. Every spot is public.
-fn record_five_fragments() -> (TestClient, TestClient) {
+// Returns Ann, who holds fragment 1, and Bo, who holds 2 to 5.
+fn record_fragments_with_public_spots() -> (TestClient, TestClient) {
   (ann, bo) = (scene.add_searcher("ann"), scene.add_searcher("bo"))
   finds: List<(Str, Str, Int, Int, Int)> = [
     ("stoneware", "Queenhithe, TQ 3225 8075", 2, 40, 6),
@@ -162,7 +162,7 @@ const searchable_lists: List<Text> = ["/fragments", "/fragments/1/edges/1/candid
 
 test "fragments are found by any part of their place, with or without other filters" {
   with_server(() => {
-    (ann, _) = record_five_fragments()
+    (ann, _) = record_fragments_with_public_spots()
     for query in ["place=queenhithe", "place=Hithe", "place=queenhithe&limit=1"] {
       expect listed(ann, query) == [1, 3, 4]
     }
@@ -178,7 +178,7 @@ test "fragments are found by any part of their place, with or without other filt
 
 test "candidates are found by the place of their own fragment" {
   with_server(() => {
-    (ann, _) = record_five_fragments()
+    (ann, _) = record_fragments_with_public_spots()
     expect offered(ann, "") == "2/1 5/1 3/1 2/2 3/2"
     expect offered(ann, "place=queenhithe") == "3/1 3/2"
     expect offered(ann, "place=queenhithe&limit=1") == "3/1 3/2"
@@ -190,7 +190,7 @@ test "candidates are found by the place of their own fragment" {
 
 test "only the letters A to Z match anything but themselves, and nothing is trimmed" {
   with_server(() => {
-    (ann, bo) = record_five_fragments()
+    (ann, bo) = record_fragments_with_public_spots()
     expect listed(ann, "place=%25") == [5]
     expect listed(ann, "place=_") == []
     expect listed(ann, "place=queenhithe%20") == [3]
@@ -210,7 +210,7 @@ test "only the letters A to Z match anything but themselves, and nothing is trim
 
 test "a fragment isn't found by the place of another piece of its object" {
   with_server(() => {
-    (ann, bo) = record_five_fragments()
+    (ann, bo) = record_fragments_with_public_spots()
     _ = scene.join(bo, (2, 2), (3, 2))
     expect listed(ann, "place=bankside") == [2]
     expect offered(ann, "place=queenhithe") == "3/1"
@@ -220,7 +220,7 @@ test "a fragment isn't found by the place of another piece of its object" {
 
 test "a corrected find spot counts at once" {
   with_server(() => {
-    (ann, bo) = record_five_fragments()
+    (ann, bo) = record_fragments_with_public_spots()
     expect listed(ann, "place=bankside") == [2]
     expect set_spot(bo, 2, "Queenhithe stairs", true).status() == 204
     expect listed(ann, "place=bankside") == []
@@ -230,7 +230,7 @@ test "a corrected find spot counts at once" {
 
 test "a place to search for has 1 to 500 characters, and isn't blank" {
   with_server(() => {
-    (ann, _) = record_five_fragments()
+    (ann, _) = record_fragments_with_public_spots()
     for path in searchable_lists {
       for text in ["", "%20%20", "+", "%09", "a".repeat(501), "a%00", "%FF"] {
         expect ann.get("{path}?place={text}").status() == 400
@@ -249,7 +249,7 @@ test "a place to search for has 1 to 500 characters, and isn't blank" {
 
 test "a private find spot only matches for its holder and the officers" {
   with_server(() => {
-    (ann, bo) = record_five_fragments()
+    (ann, bo) = record_fragments_with_public_spots()
     _ = scene.join(ann, (1, 2), (3, 2))
     expect set_spot(ann, 1, "Queenhithe", false).status() == 204
     expect set_spot(bo, 3, "Queenhithe", false).status() == 204

@@ -1,7 +1,7 @@
 import keys
 import tasks
 import server/scenarios { Reply, TestClient, anonymous, kill, start }
-import ./scene { officer, with_server }
+import ./scene { correction, officer, with_server }
 
 with scenarios
 with Keys, keys.KeyChecks = scene.fake_keys()
@@ -139,29 +139,13 @@ test "when a correction and a join that clash arrive at once, only one is accept
 
 // ## Who may change an attribution
 
-// Ann holds fragments 1 and 3, and Bo holds 2.
-fn record_three_fragments() -> (TestClient, TestClient) {
-  (ann, bo) = (scene.add_searcher("ann"), scene.add_searcher("bo"))
-  for holder in [ann, bo] { _ = scene.record(holder) }
-  _ = scene.record(ann, ["stoneware"], 1600, 1650)
-  (ann, bo)
-}
-
-fn correction(earliest_year: Int, latest_year: Int, materials: [Str] = ["stoneware"]) -> Text {
-  attribution = json.object()
-    .put("materials", materials)
-    .put("earliest_year", earliest_year)
-    .put("latest_year", latest_year)
-  json.object().put("description", "new").object("attribution", attribution).finish()
-}
-
 fn is_for_an_officer(reply: Reply) -> Bool {
   reply.status() == 403 and reply.text_at("code") == "not_an_officer"
 }
 
 test "a holder can't change the attribution of a piece of a shared object" {
   with_server(() => {
-    (ann, bo) = record_three_fragments()
+    (ann, bo) = scene.record_matching_stoneware()
     _ = scene.join(ann, (1, 1), (2, 1))
     waiting = scene.propose(ann, (1, 2), (3, 1)).int_at("id")
     paths = ["/fragments/2", "/objects/1"]
@@ -186,7 +170,7 @@ test "a holder can't change the attribution of a piece of a shared object" {
 
 test "a holder may redate a piece whenever they hold its whole object" {
   with_server(() => {
-    (ann, _) = record_three_fragments()
+    (ann, _) = scene.record_matching_stoneware()
     _ = scene.join(ann, (1, 1), (3, 1))
     expect ann.patch("/fragments/3", correction(1610, 1640)).status() == 200
     fit = scene.join(ann, (1, 2), (2, 1))
@@ -198,7 +182,7 @@ test "a holder may redate a piece whenever they hold its whole object" {
 
 test "once an officer has changed an attribution, its holder never can" {
   with_server(() => {
-    (ann, bo) = record_three_fragments()
+    (ann, bo) = scene.record_matching_stoneware()
     expect officer().patch("/fragments/2", correction(1550, 1700)).status() == 200
     expect bo.patch("/fragments/2", correction(1560, 1700)).status() == 200
     expect officer().patch("/fragments/2", correction(1580, 1700)).status() == 200
@@ -222,7 +206,7 @@ test "once an officer has changed an attribution, its holder never can" {
 
 test "a correction that makes no sense gets 400, even if it's also for an officer" {
   with_server(() => {
-    (ann, bo) = record_three_fragments()
+    (ann, bo) = scene.record_matching_stoneware()
     _ = scene.join(ann, (1, 1), (2, 1))
     for body in [
       correction(1701, 1700),

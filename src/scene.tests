@@ -43,6 +43,13 @@ pub fn add_searcher(name: Str) -> TestClient {
   searcher
 }
 
+pub fn attribution(materials: [Str], earliest_year: Int, latest_year: Int) -> json.Writer {
+  json.object()
+    .put("materials", materials)
+    .put("earliest_year", earliest_year)
+    .put("latest_year", latest_year)
+}
+
 // The body that records a fragment with a private find spot.
 pub fn fragment(
   materials: [Str] = ["stoneware"],
@@ -50,13 +57,9 @@ pub fn fragment(
   latest_year: Int = 1700,
   edge_count: Int = 4,
 ) -> Text {
-  attribution = json.object()
-    .put("materials", materials)
-    .put("earliest_year", earliest_year)
-    .put("latest_year", latest_year)
   json
     .object()
-    .object("attribution", attribution)
+    .object("attribution", attribution(materials, earliest_year, latest_year))
     .put("edge_count", edge_count)
     .object("find_spot", json.object().put("place", "Queenhithe"))
     .finish()
@@ -71,6 +74,23 @@ pub fn record(
 ) -> Int {
   body = fragment(materials, earliest_year, latest_year, edge_count)
   searcher.post("/fragments", body).int_at("id")
+}
+
+// The body that gives a fragment this attribution, and the description "new".
+pub fn correction(earliest_year: Int, latest_year: Int, materials: [Str] = ["stoneware"]) -> Text {
+  json.object()
+    .put("description", "new")
+    .object("attribution", attribution(materials, earliest_year, latest_year))
+    .finish()
+}
+
+// Returns Ann, who holds fragments 1 and 3, and Bo, who holds 2. Any of them could be joined, since
+// 3 is of 1600 to 1650 and the others are of 1550 to 1700.
+pub fn record_matching_stoneware() -> (TestClient, TestClient) {
+  (ann, bo) = (add_searcher("ann"), add_searcher("bo"))
+  for holder in [ann, bo] { _ = record(holder) }
+  _ = record(ann, ["stoneware"], 1600, 1650)
+  (ann, bo)
 }
 
 // The ids on one page of a list.
