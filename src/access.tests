@@ -12,7 +12,7 @@ fn set_up_searcher(name: Str) -> Customer {
   (searcher, neighbour) = (scene.add_searcher(name), scene.add_searcher("{name}'s neighbour"))
   id = searcher.get("/me").int_at("id")
   (rim, base) = (scene.record(searcher), scene.record(neighbour))
-  _ = neighbour.put("/fragments/{base}/find_spot", `{"place":"Wapping Old Stairs"}`)
+  _ = scene.set_spot(neighbour, base, "Wapping Old Stairs")
   _ = scene.measure(searcher, (rim, 1), 40, 6)
   _ = scene.measure(neighbour, (base, 1), 42, 7)
   _ = scene.join(searcher, (rim, 1), (base, 1))

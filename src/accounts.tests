@@ -104,10 +104,7 @@ test "searchers see each other's names, but not their licences" {
 
 // Each issue's `account_id` and `issued_by`, from all the pages.
 fn token_issues(query: Str = "") -> List<(Int, Int)> {
-  scene.pages(officer(), "/token_issues?{query}").flat_map(page => {
-    (account_ids, issuers) = (scene.ids(page, "account_id"), scene.ids(page, "issued_by"))
-    List.filled_by(issuers.size, at => (account_ids[at], issuers[at]))
-  })
+  scene.all_pairs(officer(), "/token_issues?{query}", "account_id", "issued_by")
 }
 
 fn issue_token(issuer: TestClient, account_id: Int) -> TestClient {

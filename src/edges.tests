@@ -26,7 +26,7 @@ test "a fragment's edges are paged" {
   with_server(() => {
     ann = scene.add_searcher("ann")
     _ = scene.record(ann, edge_count: 1000)
-    pages = scene.pages(ann, "/fragments/1/edges?")
+    pages = scene.pages(ann, "/fragments/1/edges")
     expect pages.size == 10
     expect pages.flat_map(page => scene.ids(page, "edge")) == List.filled_by(1000, at => at + 1)
     expect scene.ids(ann.get("/fragments/1/edges?limit=2"), "edge") == [1, 2]

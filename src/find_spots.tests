@@ -1,7 +1,7 @@
 import keys
 import server/scenarios { Reply, TestClient, anonymous }
 import server/two_worlds
-import ./scene { officer, set_spot, with_server }
+import ./scene { offered, officer, set_spot, with_server }
 
 with scenarios
 with Keys, keys.KeyChecks = scene.fake_keys()
@@ -15,10 +15,9 @@ test "a find spot is private until its holder says otherwise" {
     expect paths.all(path => officer().get(path).contains("Queenhithe"))
     expect not paths.any(path => bo.get(path).contains("find_spot"))
 
-    published = `{"place":"Bankside","is_public":true}`
-    expect bo.put("/fragments/1/find_spot", published).status() == 404
-    expect officer().put("/fragments/1/find_spot", published).status() == 404
-    expect ann.put("/fragments/1/find_spot", published).status() == 204
+    expect set_spot(bo, 1, "Bankside", true).status() == 404
+    expect set_spot(officer(), 1, "Bankside", true).status() == 404
+    expect set_spot(ann, 1, "Bankside", true).status() == 204
     expect paths.all(path => bo.get(path).contains("Bankside"))
   })
 }
@@ -27,10 +26,9 @@ test "a searcher can hide a find spot after their licence has ended" {
   with_server(() => {
     (ann, bo) = (scene.add_searcher("ann"), scene.add_searcher("bo"))
     _ = scene.record(ann)
-    expect ann.put("/fragments/1/find_spot", `{"place":"Bankside","is_public":true}`).status()
-      == 204
+    expect set_spot(ann, 1, "Bankside", true).status() == 204
     _ = scene.set_licence(2, "2020-01-01")
-    expect ann.put("/fragments/1/find_spot", `{"place":"Bankside"}`).status() == 204
+    expect set_spot(ann, 1, "Bankside").status() == 204
     expect not bo.get("/fragments/1").contains("Bankside")
   })
 }
@@ -60,7 +58,7 @@ test "someone whose piece is or was joined to it can tell nothing about a privat
       )
       .int_at("id")
     base = scene.record(bo)
-    _ = bo.put("/fragments/{base}/find_spot", `{"place":"Bankside","is_public":true}`)
+    _ = set_spot(bo, base, "Bankside", true)
     fit = scene.join(bo, (base, 1), (rim, 1))
     if is_split { expect scene.withdraw(officer(), fit).status() == 200 }
     waiting = scene.propose(bo, (base, 2), (rim, 2)).int_at("id")
@@ -152,11 +150,8 @@ fn record_fragments_with_public_spots() -> (TestClient, TestClient) {
 
 // The fragments on all the pages.
 fn listed(client: TestClient, query: Str) -> List<Int> {
-  scene.pages(client, "/fragments?{query}").flat_map(page => scene.ids(page))
+  scene.all_ids(client, "/fragments?{query}")
 }
-
-// The candidates for edge 1 of fragment 1.
-fn offered(client: TestClient, query: Str) -> Text { scene.offered(client, (1, 1), query) }
 
 const searchable_lists: List<Text> = ["/fragments", "/fragments/1/edges/1/candidates"]
 
@@ -179,12 +174,12 @@ test "fragments are found by any part of their place, with or without other filt
 test "candidates are found by the place of their own fragment" {
   with_server(() => {
     (ann, _) = record_fragments_with_public_spots()
-    expect offered(ann, "") == "2/1 5/1 3/1 2/2 3/2"
-    expect offered(ann, "place=queenhithe") == "3/1 3/2"
-    expect offered(ann, "place=queenhithe&limit=1") == "3/1 3/2"
+    expect offered(ann, (1, 1)) == "2/1 5/1 3/1 2/2 3/2"
+    expect offered(ann, (1, 1), "place=queenhithe") == "3/1 3/2"
+    expect offered(ann, (1, 1), "place=queenhithe&limit=1") == "3/1 3/2"
     expect ann.get("{searchable_lists[1]}?place=queenhithe").int_at("items.0.difference_mm") == 3
-    expect offered(ann, "place=queenhithe&within_mm=2") == "3/2"
-    expect offered(ann, "place=bankside") == "2/1 2/2"
+    expect offered(ann, (1, 1), "place=queenhithe&within_mm=2") == "3/2"
+    expect offered(ann, (1, 1), "place=bankside") == "2/1 2/2"
   })
 }
 
@@ -213,7 +208,7 @@ test "a fragment isn't found by the place of another piece of its object" {
     (ann, bo) = record_fragments_with_public_spots()
     _ = scene.join(bo, (2, 2), (3, 2))
     expect listed(ann, "place=bankside") == [2]
-    expect offered(ann, "place=queenhithe") == "3/1"
+    expect offered(ann, (1, 1), "place=queenhithe") == "3/1"
     expect ann.get("{searchable_lists[1]}?place=queenhithe").int_at("items.0.object_id") == 2
   })
 }
@@ -224,7 +219,7 @@ test "a corrected find spot counts at once" {
     expect listed(ann, "place=bankside") == [2]
     expect set_spot(bo, 2, "Queenhithe stairs", true).status() == 204
     expect listed(ann, "place=bankside") == []
-    expect offered(ann, "place=queenhithe") == "2/1 3/1 2/2 3/2"
+    expect offered(ann, (1, 1), "place=queenhithe") == "2/1 3/1 2/2 3/2"
   })
 }
 
@@ -256,8 +251,8 @@ test "a private find spot only matches for its holder and the officers" {
     expect listed(ann, "place=queenhithe") == [1, 4]
     expect listed(bo, "place=queenhithe") == [3, 4]
     expect listed(officer(), "place=queenhithe") == [1, 3, 4]
-    expect offered(ann, "place=queenhithe") == ""
-    expect [bo, officer()].all(client => offered(client, "place=queenhithe") == "3/1")
-    expect offered(ann, "") == "2/1 5/1 3/1 2/2"
+    expect offered(ann, (1, 1), "place=queenhithe") == ""
+    expect [bo, officer()].all(client => offered(client, (1, 1), "place=queenhithe") == "3/1")
+    expect offered(ann, (1, 1)) == "2/1 5/1 3/1 2/2"
   })
 }

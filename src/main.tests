@@ -104,7 +104,7 @@ fn Comparison.expect_same_candidates(
   within_mm: Int,
   limit: Int,
 ) -> List<(Int, Int)> {
-  path = "/fragments/{side.0}/edges/{side.1}/candidates?within_mm={within_mm}&limit={limit}"
+  path = "{scene.candidates_path(side)}?within_mm={within_mm}&limit={limit}"
   if @register.partner_of(side) is not none {
     expect officer().get(path).text_at("code") == "edge_taken"
     return []
@@ -308,7 +308,7 @@ test "a search by place only narrows a list, to what the model finds" (seed: u64
       both.expect_narrowed(asker, "/fragments?{filter}", "id", text, limit)
       side = pick(edit rng, both.register.sides())
       if both.register.partner_of(side) is not none { continue }
-      path = "/fragments/{side.0}/edges/{side.1}/candidates?within_mm={rng.below(7)}"
+      path = "{scene.candidates_path(side)}?within_mm={rng.below(7)}"
       both.expect_narrowed(asker, path, "fragment_id", text, limit)
     }
   })

@@ -98,29 +98,42 @@ pub fn ids(page: Reply, field: Str = "id") -> List<Int> {
   List.filled_by(page.int_at("items.size"), at => page.int_at("items.{at}.{field}"))
 }
 
-// Every page of a list, whose path has a `?`.
+// Every page of a list.
 pub fn pages(client: TestClient, path: Str) -> List<Reply> {
+  separator = if path.has('?') { "&" } else { "?" }
   var replies: List<Reply> = [client.get(path)]
   while json.parse(replies[replies.size - 1].body).at("next").opt_text() is some(next) {
-    replies.push(client.get("{path}&after={next}"))
+    replies.push(client.get("{path}{separator}after={next}"))
   }
 
   replies
 }
 
-// The candidates on all the pages, as in "2/1 3/2".
-pub fn offered(client: TestClient, edge: (Int, Int), query: Str) -> Text {
-  path = "/fragments/{edge.0}/edges/{edge.1}/candidates?{query}"
-  items = pages(client, path).flat_map(page => {
-    (fragment_ids, numbers) = (ids(page, "fragment_id"), ids(page, "edge"))
-    List.filled_by(numbers.size, at => "{fragment_ids[at]}/{numbers[at]}")
-  })
-
-  items.join(" ")
+// The ids on all the pages of a list.
+pub fn all_ids(client: TestClient, path: Str, field: Str = "id") -> List<Int> {
+  pages(client, path).flat_map(page => ids(page, field))
 }
 
-pub fn set_spot(holder: TestClient, id: Int, place: Str, is_public: Bool) -> Reply {
-  spot = json.object().put("place", place).put("is_public", is_public)
+// Two fields of each item, from all the pages of a list.
+pub fn all_pairs(client: TestClient, path: Str, first: Str, second: Str) -> List<(Int, Int)> {
+  pages(client, path).flat_map(page => {
+    (firsts, seconds) = (ids(page, first), ids(page, second))
+    List.filled_by(firsts.size, at => (firsts[at], seconds[at]))
+  })
+}
+
+pub fn candidates_path(edge: (Int, Int)) -> Text { "/fragments/{edge.0}/edges/{edge.1}/candidates" }
+
+// The candidates on all the pages, as in "2/1 3/2".
+pub fn offered(client: TestClient, edge: (Int, Int), query: Str = "") -> Text {
+  edges = all_pairs(client, "{candidates_path(edge)}?{query}", "fragment_id", "edge")
+  edges.map(((fragment_id, number)) => "{fragment_id}/{number}").join(" ")
+}
+
+// If `is_public` is none it isn't sent, which tries the server's default.
+pub fn set_spot(holder: TestClient, id: Int, place: Str, is_public: Bool? = none) -> Reply {
+  var spot = json.object().put("place", place)
+  if is_public is some(sent) { spot = spot.put("is_public", sent) }
   holder.put("/fragments/{id}/find_spot", spot.finish())
 }
 
