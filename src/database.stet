@@ -6,9 +6,11 @@ import server/idempotency_sql
 pub type Migrations {}
 
 // At startup the server runs any of these that it hasn't run before. To change a table, add a step
-// at the end, and never edit one that has run.
+// at the end, and never edit one that has run. The headings divide the steps by release, and
+// upgrades.tests starts from each of the earlier ones.
 pub Migrations is db.Schema {
   steps = [
+    // ## The first release
     db.app_id("9be485eb6eadb9c4"),
     idempotency_sql.create_table,
     db.step(
@@ -138,6 +140,8 @@ pub Migrations is db.Schema {
       "index_shared_objects",
       "create index object_by_sharing on object ((cardinality(holder_ids) > 1), id)",
     ),
+
+    // ## The release that added the object rules
     // An object that has no fragments breaks this too.
     db_rules.always(
       "object_sums_up_its_fragments",
@@ -171,25 +175,9 @@ pub Migrations is db.Schema {
     db_rules.on_insert("new_object_is_connected", "object", saved_object_is_connected),
     db_rules.on_update("changed_object_is_connected", "object", saved_object_is_connected),
     db_rules.on_delete("fit_stays_on_record", "fit", "false"),
-    db_rules.on_update(
-      "undone_fit_leaves_objects_connected",
-      "fit",
-      """
-        old.status <> 'confirmed' or (
-          select bool_and((select fragment_count from object where object.id = side.object_id) = (
-            with recursive reached (id) as (
-              select side.id
-              union
-              select unnest(
-                array(select case when fit.status = 'confirmed' then fit.second_fragment_id end
-                  from fit where fit.first_fragment_id = reached.id)
-                || array(select case when fit.status = 'confirmed' then fit.first_fragment_id end
-                  from fit where fit.second_fragment_id = reached.id))
-              from reached)
-            select count(reached.id) from reached))
-          from fragment side where side.id in (old.first_fragment_id, old.second_fragment_id))
-        """,
-    ),
+    db_rules.on_update("undone_fit_leaves_objects_connected", "fit", both_sides_are_connected),
+
+    // ## The release that left the first officer one token
     // An account has one token. The first officer's is ADMIN_TOKEN, so none is stored for it.
     db.step(
       "admin_has_no_stored_token",
@@ -199,6 +187,8 @@ pub Migrations is db.Schema {
           add constraint admin_has_no_stored_token check (id <> 1 or token_hash is null)
         """,
     ),
+
+    // ## The release that added measurements
     // An edge that's unmeasured has no row. Nothing else depends on this table, so an older build
     // can serve beside it.
     db.step(
@@ -212,6 +202,8 @@ pub Migrations is db.Schema {
           primary key (fragment_id, edge))
         """,
     ).ignorable(),
+
+    // ## The release that added the officer's mark and the record of tokens
     // An older build would let a holder overrule an officer, and wouldn't note an officer's change.
     db.step(
       "add_is_attributed_by_officer",
@@ -256,9 +248,14 @@ pub Migrations is db.Schema {
   ]
 }
 
-// Follows confirmed fits from the object's first fragment, and counts the fragments that it
-// reaches. Don't turn the lookups into joins, or move the status into their `where`. Postgres may
-// then scan the whole object or every confirmed fit at each step.
+// ## Walking along confirmed fits
+// Both of these follow confirmed fits from one fragment, and count the fragments that they reach.
+// The walk is written twice because their steps have run, so their text has to stay as it is.
+//
+// If a later step needs the walk, don't turn the lookups into joins, or move the status into their
+// `where`. Postgres may then scan the whole object or every confirmed fit at each fragment.
+
+// This starts from the object's first fragment.
 const saved_object_is_connected: Literal = """
   new.fragment_count = 1 or new.fragment_count = (
     with recursive reached (id) as (
@@ -271,4 +268,21 @@ const saved_object_is_connected: Literal = """
           from fit where fit.second_fragment_id = reached.id))
       from reached)
     select count(reached.id) from reached)
+  """
+
+// This starts from each of the two fragments of a fit that was confirmed.
+const both_sides_are_connected: Literal = """
+  old.status <> 'confirmed' or (
+    select bool_and((select fragment_count from object where object.id = side.object_id) = (
+      with recursive reached (id) as (
+        select side.id
+        union
+        select unnest(
+          array(select case when fit.status = 'confirmed' then fit.second_fragment_id end
+            from fit where fit.first_fragment_id = reached.id)
+          || array(select case when fit.status = 'confirmed' then fit.first_fragment_id end
+            from fit where fit.second_fragment_id = reached.id))
+        from reached)
+      select count(reached.id) from reached))
+    from fragment side where side.id in (old.first_fragment_id, old.second_fragment_id))
   """

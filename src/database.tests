@@ -1,18 +1,10 @@
+// The rules that the database keeps by itself, tried with statements that go round the server.
 import keys
-import sql
-import server/db { Schema }
 import server/scenarios
-import server/test_db
-import ./main
-import ./scene { with_server }
+import ./scene { is_refused_by, with_server }
 
 with scenarios
 with Keys, keys.KeyChecks = scene.fake_keys()
-
-fn is_refused_by(rule: Str, statement: sql.Statement) -> Bool {
-  scene.execute(statement) catch e { return e.operator_message().contains(rule) }
-  false
-}
 
 test "the database refuses a second partner for an edge" {
   with_server(() => {
@@ -145,50 +137,9 @@ test "the database refuses to undo a fit that holds an object together, without 
   })
 }
 
-test "the rules about objects can be added to a register that's in use" {
-  first_release = Migrations.steps[..13]
-  rows: Sql = """
-    insert into account (name, role) values ('ann', 'searcher'), ('bo', 'searcher');
-    insert into object values (1, array['jet'], 5, 6, 2, array[3, 2]);
-    insert into fragment values
-      (1, 1, 3, '', array['jet', 'glass'], 0, 6, 1), (2, 1, 2, '', array['jet'], 5, 9, 1);
-    insert into fit values (1, 1, 1, 2, 1, 'confirmed', 2, now(), 1, now())
-    """
-  test_db.run(main.main, first_release, inserts: [rows], () => {
-    expect scene.ids(scene.officer().get("/objects?shared=true")) == [1]
-    expect is_refused_by("object_sums_up_its_fragments", "update object set holder_ids = array[2]")
-    expect scene.withdraw(scene.officer(), 1).status() == 200 and scene.object_ids() == [1, 2]
-  })
-}
-
 test "the database refuses a second token for the first officer" {
   with_server(() => {
     expect is_refused_by("admin_has_no_stored_token", "update account set token_hash = 'hash'")
-  })
-}
-
-test "a token that an earlier release issued for the first officer is ended, and no other" {
-  rows: Sql = """
-    update account set token_hash = sha256('the second token of the admin');
-    insert into account (name, role, token_hash) values ('flo', 'officer', sha256('the token of flo'))
-    """
-  test_db.run(main.main, Migrations.steps[..19], inserts: [rows], () => {
-    expect scene.with_token("admin", "the second token of the admin").get("/me").status() == 401
-    expect scene.with_token("flo", "the token of flo").get("/me").int_at("id") == 2
-    expect scene.officer().get("/me").int_at("id") == 1
-  })
-}
-
-test "edges that were recorded before measurements start unmeasured, and can be measured" {
-  rows: Sql = """
-    insert into account (name, role) values ('ann', 'searcher');
-    with added as (insert into object values (1, array['jet'], 0, 9, 1, array[2]))
-    insert into fragment values (1, 1, 2, '', array['jet'], 0, 9, 2)
-    """
-  test_db.run(main.main, Migrations.steps[..20], inserts: [rows], () => {
-    expect scene.measure(scene.officer(), (1, 2), 40, 6).status() == 204
-    expect scene.officer().get("/fragments/1/edges").json_at("items")
-      == `[{"edge":1},{"edge":2,"length_mm":40,"thickness_mm":6}]`
   })
 }
 
@@ -200,22 +151,6 @@ test "the database refuses to forget that an officer has changed an attribution"
       "officer_keeps_the_attribution",
       "update fragment set is_attributed_by_officer = false",
     )
-  })
-}
-
-test "a fragment from an earlier release is its holder's to redate, unless it's shared" {
-  rows: Sql = """
-    insert into account (name, role, token_hash)
-      values ('ann', 'searcher', sha256('the token of ann')), ('bo', 'searcher', null);
-    with objects as (
-        insert into object values (1, array['jet'], 0, 9, 2, array[2, 3]), (3, array['jet'], 0, 9, 1, array[2])),
-      fits as (insert into fit values (1, 1, 1, 2, 1, 'confirmed', 2, now(), 1, now()))
-    insert into fragment values
-      (1, 1, 2, '', array['jet'], 0, 9, 1), (2, 1, 3, '', array['jet'], 0, 9, 1), (3, 3, 2, '', array['jet'], 0, 9, 1)
-    """
-  test_db.run(main.main, Migrations.steps[..21], inserts: [rows], () => {
-    (ann, body) = (scene.with_token("ann", "the token of ann"), `{"attribution":{"latest_year":5}}`)
-    expect [1, 3].map(id => ann.patch("/fragments/{id}", body).status()) == [403, 200]
   })
 }
 
@@ -232,17 +167,5 @@ test "the database refuses a token that isn't on record, and any change to the r
     )
     expect is_refused_by("token_issue_never_changes", "update token_issue set issued_by = 3")
     expect is_refused_by("token_issue_stays_on_record", "delete from token_issue where id = 1")
-  })
-}
-
-test "a token from before the record still works, and isn't listed" {
-  rows: Sql = """
-    insert into account (name, role, token_hash) values ('flo', 'officer', sha256('the token of flo'))
-    """
-  test_db.run(main.main, Migrations.steps[..21], inserts: [rows], () => {
-    flo = scene.with_token("flo", "the token of flo")
-    expect scene.ids(flo.get("/token_issues")) == []
-    expect flo.post("/accounts/2/token", "").status() == 201
-    expect scene.ids(scene.officer().get("/token_issues"), "issued_by") == [2]
   })
 }

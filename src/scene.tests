@@ -166,6 +166,11 @@ pub fn execute(statement: sql.Statement) {
   with db.Pool = db.new_pool(), db.Db = test_db.of_scene() { _ = db.execute(statement) }
 }
 
+pub fn is_refused_by(rule: Str, statement: sql.Statement) -> Bool {
+  execute(statement) catch e { return e.operator_message().contains(rule) }
+  false
+}
+
 // Divides a number of rows among statements that are each well within the test database's timeout.
 pub fn batches(rows: Size) -> List<Int> {
   size = 2500
