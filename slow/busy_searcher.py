@@ -12,8 +12,8 @@ import time
 import urllib.parse
 from concurrent.futures import ThreadPoolExecutor
 
-from service import FRAGMENT, OFFICER, PORTS, add_searcher, call, record, run_sql, running
-from service import succeed, succeed_within
+from service import FRAGMENT, OFFICER, PORTS, account_id, add_searcher, call, record, run_sql
+from service import run_sql_without_rules, running, succeed, succeed_within
 
 CANDIDATES = "/fragments/1001/edges/1/candidates"
 BY_PLACE = "/fragments?place=" + urllib.parse.quote("🌊" * 2 + "x" + "🌊" * 247)
@@ -21,17 +21,13 @@ BY_PLACE = "/fragments?place=" + urllib.parse.quote("🌊" * 2 + "x" + "🌊" * 
 
 def fill_register(holder):
     """Adds 20,000 glass fragments of 1,000 edges, numbered from 1,001."""
-    run_sql(f"""
+    run_sql_without_rules(f"""
         create temporary table added as select generate_series(1001, 21000) as id;
-        alter table object disable trigger user;
-        alter table fragment disable trigger user;
         insert into object
           select id, array['glass'], 0, 9, 1, array[{holder}] from added;
         insert into fragment
           select id, id, {holder}, '', array['glass'], 0, 9, 1000 from added;
-        insert into find_spot select id, repeat('🌊', 500), false from added;
-        alter table object enable trigger user;
-        alter table fragment enable trigger user
+        insert into find_spot select id, repeat('🌊', 500), false from added
         """)
 
 
@@ -75,7 +71,7 @@ resource.setrlimit(resource.RLIMIT_NOFILE, (most_files, most_files))
 with running(copies=1):
     ann, bo = add_searcher("ann"), add_searcher("bo")
     record(ann)
-    fill_register(succeed(bo, "GET", "/me")["id"])
+    fill_register(account_id(bo))
     run_sql("analyze object, fragment, find_spot")
     for path in [CANDIDATES, BY_PLACE]:
         for count in [16, 64]:

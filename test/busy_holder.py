@@ -4,7 +4,7 @@ import itertools
 import threading
 from concurrent.futures import ThreadPoolExecutor
 
-from service import OFFICER, add_searcher, call, record, running, succeed_within
+from service import OFFICER, add_searcher, call, joint, record, running, succeed_within
 
 
 def description(count):
@@ -17,7 +17,6 @@ def attribution(count):
 
 def decide_during_corrections(proposer, bo, correction, at_once, copy):
     rim, base = record(proposer), record(bo)
-    joint = {"first": {"fragment_id": rim, "edge": 1}, "second": {"fragment_id": base, "edge": 1}}
     counts, done = itertools.count(), threading.Event()
 
     def keep_correcting():
@@ -30,7 +29,7 @@ def decide_during_corrections(proposer, bo, correction, at_once, copy):
         correctors = [pool.submit(keep_correcting) for _ in range(at_once)]
         try:
             for _ in range(7):
-                fit = succeed_within(2, proposer, "POST", "/fits", joint)["id"]
+                fit = succeed_within(2, proposer, "POST", "/fits", joint((rim, 1), (base, 1)))["id"]
                 succeed_within(2, OFFICER, "POST", f"/fits/{fit}/confirm")
                 succeed_within(2, OFFICER, "POST", f"/fits/{fit}/withdraw")
         finally:

@@ -2,7 +2,7 @@
 """Checks and times an edge's candidates, and searches by place, among 50,000 fragments. It needs psql."""
 import time
 
-from service import OFFICER, add_searcher, run_sql, running, succeed
+from service import OFFICER, account_id, add_searcher, run_sql, run_sql_without_rules, running, succeed
 
 FRAGMENT_COUNT = 50_000
 
@@ -14,11 +14,7 @@ def fill_register(holder):
     very first edge has had a fit with edges 1 and 2 of each of the first 45,000 rejected.
     Each place has 500 characters. Every third ends in Queenhithe, and every second is public.
     """
-    run_sql(f"""
-        -- The rules would take a minute to check this many rows.
-        alter table object disable trigger user;
-        alter table fragment disable trigger user;
-        alter table fit disable trigger user;
+    run_sql_without_rules(f"""
         create temporary table added as
           select at, 1 + at as id, at < 20000 as is_paired, at < 20000 and at % 2 = 1 as is_second
           from generate_series(0, {FRAGMENT_COUNT - 1}) at;
@@ -39,10 +35,7 @@ def fill_register(holder):
           select id - 1, 4, id, 4, 'confirmed', {holder} from added where is_second
           union all
           select 1, 1, id, edge, 'rejected', {holder} from added, generate_series(1, 2) edge
-          where at between 1 and 44999;
-        alter table object enable trigger user;
-        alter table fragment enable trigger user;
-        alter table fit enable trigger user
+          where at between 1 and 44999
         """)
 
 
@@ -114,7 +107,7 @@ def searches_by_place_come_quickly(token, sees_private_spots):
 
 with running(copies=1):
     holder, outsider = add_searcher("ed"), add_searcher("fay")
-    fill_register(succeed(holder, "GET", "/me")["id"])
+    fill_register(account_id(holder))
 
     # Postgres plans differently before and after it has looked at the new rows.
     for statements in ["", "analyze object, fragment, find_spot, measurement, fit"]:

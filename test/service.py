@@ -45,6 +45,14 @@ def run_sql(statements):
     subprocess.run(command, input=statements, text=True, check=True)
 
 
+def run_sql_without_rules(statements):
+    """For bulk loads. The triggers that check the database's rules are too slow for those."""
+    tables = ["object", "fragment", "fit"]
+    off = [f"alter table {table} disable trigger user" for table in tables]
+    on = [f"alter table {table} enable trigger user" for table in tables]
+    run_sql(";".join([*off, statements, *on]))
+
+
 def wait_until_ready(copy):
     for _ in range(600):
         try:
@@ -61,8 +69,20 @@ def add_searcher(name):
     return succeed(OFFICER, "POST", f"/accounts/{account}/token")["token"]
 
 
+def account_id(token):
+    return succeed(token, "GET", "/me")["id"]
+
+
 def record(searcher, **fields):
     return succeed(searcher, "POST", "/fragments", FRAGMENT | fields)["id"]
+
+
+def joint(first, second):
+    """The body that proposes a fit. Each side is a fragment's id and an edge's number."""
+    return {
+        "first": {"fragment_id": first[0], "edge": first[1]},
+        "second": {"fragment_id": second[0], "edge": second[1]},
+    }
 
 
 def start(port):

@@ -3,14 +3,13 @@
 import time
 from concurrent.futures import ThreadPoolExecutor
 
-from service import OFFICER, add_searcher, call, record, running, succeed, succeed_within
+from service import OFFICER, account_id, add_searcher, call, joint, record, running, succeed, succeed_within
 
 LARGE_OBJECT_SIZE = 1024  # a power of two
 
 
 def propose(searcher, one, other):
-    joint = {"first": {"fragment_id": one, "edge": 1}, "second": {"fragment_id": other, "edge": 2}}
-    return succeed(searcher, "POST", "/fits", joint)["id"]
+    return succeed(searcher, "POST", "/fits", joint((one, 1), (other, 2)))["id"]
 
 
 def only_one_rival_gets_an_edge():
@@ -26,7 +25,7 @@ def only_one_rival_gets_an_edge():
             statuses = sorted(pool.map(confirm, rivals))
         assert statuses == [200] + [409] * 7, statuses
 
-    shared = succeed(ann, "GET", "/objects?shared=true")["items"]
+    shared = succeed(ann, "GET", f"/objects?shared=true&holder_id={account_id(ann)}")["items"]
     assert [item["fragment_count"] for item in shared] == [2] * 10, shared
 
 
@@ -70,7 +69,7 @@ def a_page_of_the_largest_fragments_is_listed():
     for _ in range(100):
         record(cy, **largest)
 
-    page = succeed(cy, "GET", f"/fragments?holder_id={succeed(cy, 'GET', '/me')['id']}")["items"]
+    page = succeed(cy, "GET", f"/fragments?holder_id={account_id(cy)}")["items"]
     assert [{field: item[field] for field in largest} for item in page] == [largest] * 100
 
 
