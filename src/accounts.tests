@@ -1,3 +1,4 @@
+import json
 import keys
 import tasks
 import server/scenarios { Reply, TestClient, anonymous, move_clock, wait }
@@ -12,6 +13,21 @@ test "only an officer adds accounts" {
     expect anonymous().post("/accounts", body).status() == 401
     expect scene.add_account("ann", "searcher").post("/accounts", body).status() == 403
     expect scene.add_account("flo", "officer").post("/accounts", body).status() == 201
+  })
+}
+
+test "an account needs a name of 1 to 200 characters, and one of the two roles" {
+  with_server(() => {
+    bad: List<(Text, Str)> = [
+      ("", "searcher"),
+      (" ", "searcher"),
+      ("🏺".repeat(201), "searcher"),
+      ("cy", "admin"),
+    ]
+    for (name, role) in bad {
+      body = json.object().put("name", name).put("role", role).finish()
+      expect officer().post("/accounts", body).status() == 400
+    }
   })
 }
 
@@ -87,6 +103,22 @@ test "only an officer records a licence, and only for a searcher" {
     expect ann.get("/me").json_at("licence") == `{"number":"PLA-2","expires_on":"2031-01-01"}`
     expect scene.set_licence(1, "2031-01-01").text_at("code") == "not_a_searcher"
     expect scene.set_licence(9, "2031-01-01").status() == 404
+  })
+}
+
+test "a licence needs a number of 1 to 100 characters, and a real date" {
+  with_server(() => {
+    _ = scene.add_searcher("ann")
+    licences: List<(Text, Str, Int)> = [
+      (" ", "2035-12-31", 400),
+      ("🏺".repeat(101), "2035-12-31", 400),
+      ("PLA-2", "2035-02-30", 400),
+      ("🏺".repeat(100), "2035-12-31", 204),
+    ]
+    for (number, expires_on, status) in licences {
+      body = json.object().put("number", number).put("expires_on", expires_on).finish()
+      expect officer().put("/accounts/2/licence", body).status() == status
+    }
   })
 }
 

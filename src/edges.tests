@@ -99,6 +99,16 @@ test "a measurement needs an edge that exists, and two whole numbers from 1 to 2
   })
 }
 
+test "a measurement that's out of range gets 400, even where a good one would get 404" {
+  with_server(() => {
+    (ann, bo) = scene.record_matching_stoneware()
+    for (caller, edge) in [(bo, (1, 1)), (ann, (1, 5)), (ann, (99, 1))] {
+      expect scene.measure(caller, edge, 2001, 6).status() == 400
+      expect scene.measure(caller, edge, 2000, 6).status() == 404
+    }
+  })
+}
+
 test "when an edge is first measured by several callers at once, one measurement is kept whole" {
   with_server(() => {
     ann = scene.add_searcher("ann")

@@ -1,3 +1,4 @@
+import json
 import keys
 import tasks
 import server/scenarios
@@ -203,5 +204,57 @@ test "a searcher may propose 100,000 fits, counting those that are closed" {
     expect scene.propose(ann, (rim, 1), (base, 1)).status() == 201
     expect scene.propose(ann, (rim, 2), (base, 2)).text_at("code") == "over_quota"
     expect scene.propose(bo, (rim, 2), (base, 2)).status() == 201
+  })
+}
+
+// Each of the history's steps is there, with its time, exactly if someone took it.
+fn expect_history(fit_id: Int, proposed_by: Int, confirmed_by: Int?, closed_by: Int?) {
+  history = json.parse(officer().get("/fits/{fit_id}").json_at("history"))
+  steps: List<(Str, Int?)> = [
+    ("proposed", proposed_by),
+    ("confirmed", confirmed_by),
+    ("closed", closed_by),
+  ]
+  for (step, account_id) in steps {
+    expect history.at("{step}_by").opt_int() == account_id
+    if account_id is none {
+      expect not officer().get("/fits/{fit_id}").contains("{step}_")
+    } else {
+      expect history.at("{step}_at").text().starts_with("2027-03-01T09:")
+    }
+  }
+}
+
+test "a closed fit shows who took each step and when, and is listed by its status" {
+  with_server(() => {
+    (ann, bo) = scene.record_matching_stoneware()
+    flo = scene.add_account("flo", "officer")
+    expect scene.withdraw(flo, scene.join(ann, (1, 1), (2, 1))).status() == 200
+    expect_history(1, proposed_by: 2, confirmed_by: 1, closed_by: 4)
+
+    _ = scene.propose(bo, (2, 2), (3, 1))
+    expect flo.post("/fits/2/reject", "").status() == 200
+    expect_history(2, proposed_by: 3, confirmed_by: none, closed_by: 4)
+
+    _ = scene.propose(ann, (1, 2), (3, 2))
+    expect scene.withdraw(ann, 3).status() == 200
+    for query in ["status=withdrawn", "status=withdrawn&limit=1"] {
+      expect scene.all_ids(ann, "/fits?{query}") == [1, 3]
+    }
+
+    expect scene.all_ids(ann, "/fits?status=withdrawn&fragment_id=3") == [3]
+    expect scene.all_ids(ann, "/fits?status=rejected&fragment_id=1") == []
+  })
+}
+
+test "a fit that doesn't exist gets 404, whoever asks to decide it" {
+  with_server(() => {
+    (ann, _) = scene.record_matching_stoneware()
+    for caller in [officer(), ann] {
+      expect caller.get("/fits/99").status() == 404
+      for decision in ["confirm", "reject", "withdraw"] {
+        expect caller.post("/fits/99/{decision}", "").status() == 404
+      }
+    }
   })
 }

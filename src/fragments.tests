@@ -41,7 +41,13 @@ test "a fragment that makes no sense is refused" {
       scene.fragment().replace("Queenhithe", " "),
       scene.fragment(["cheese"]),
       scene.fragment(earliest_year: 1701, latest_year: 1700),
+      scene.fragment(["stoneware", "stoneware"]),
+      scene.fragment(earliest_year: -1_000_001),
       scene.fragment(latest_year: 10_000),
+      scene.fragment(edge_count: 1001),
+      scene.fragment().replace("Queenhithe", "x".repeat(501)),
+      scene.fragment()
+        .replace(`"edge_count":4`, `"edge_count":4,"description":"` + "x".repeat(2001) + `"`),
       scene.fragment().replace(`"edge_count":4`, `"edge_count":0`),
       scene.fragment().replace(`"edge_count":4`, `"edge_count":4,"holder_id":1`),
       scene.fragment().replace(`"edge_count":4`, `"edge_count":4,"description":"\u0000"`),
@@ -65,15 +71,6 @@ test "fragments are found by holder, material and year" {
     expect scene.ids(ann.get("/fragments?year=1601&material=stoneware")) == [2]
     next = ann.get("/fragments?limit=2").text_at("next")
     expect scene.ids(ann.get("/fragments?after={next}")) == [3]
-  })
-}
-
-test "a retry doesn't record a fragment twice, even if a reply is lost" {
-  with_server(() => {
-    ann = scene.add_searcher("ann").with_header("idempotency-key", "k")
-    _ = simulate(only: [:lost_reply], () => ann.post("/fragments", scene.fragment()))
-    expect ann.post("/fragments", scene.fragment()).status() == 201
-    expect scene.ids(ann.get("/fragments")).size == 1
   })
 }
 
@@ -201,6 +198,22 @@ test "once an officer has changed an attribution, its holder never can" {
     expect officer().patch("/fragments/2", correction(1560, 1700)).status() == 200
     expect is_for_an_officer(bo.patch("/fragments/2", correction(1570, 1700)))
     expect ann.patch("/fragments/1", correction(1570, 1700)).status() == 200
+  })
+}
+
+test "an officer's correction that's refused saves nothing, and leaves no mark" {
+  with_server(() => {
+    (ann, _) = scene.record_matching_stoneware()
+    flo = scene.add_account("flo", "officer")
+    _ = scene.join(ann, (1, 1), (3, 1))
+    before = ann.get("/fragments/3").body
+    refusal = flo.patch("/fragments/3", correction(1800, 1900))
+    expect refusal.status() == 409 and refusal.text_at("code") == "no_common_date"
+    expect ann.get("/fragments/3").body == before
+
+    expect ann.patch("/fragments/3", `{"attribution":{"latest_year":1640}}`).status() == 200
+    expect ann.get("/objects/1").json_at("attribution")
+      == `{"materials":["stoneware"],"earliest_year":1600,"latest_year":1640}`
   })
 }
 

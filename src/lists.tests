@@ -26,3 +26,23 @@ test "every list takes an empty filter as left out, apart from a place" {
     }
   })
 }
+
+test "every list takes a limit from 1 to 100, which can't be empty" {
+  with_server(() => {
+    (ann, _) = scene.record_matching_stoneware()
+    _ = scene.propose(ann, (1, 2), (3, 1))
+    for path in [
+      "/accounts",
+      "/token_issues",
+      "/fragments",
+      "/fragments/1/edges",
+      "/fragments/1/edges/1/candidates",
+      "/fits",
+      "/objects",
+    ] {
+      statuses =
+        ["", "0", "101", "1", "100"].map(limit => officer().get("{path}?limit={limit}").status())
+      expect statuses == [400, 400, 400, 200, 200]
+    }
+  })
+}
