@@ -11,7 +11,7 @@ import server/verbs { Verbs }
 import ./access { Bearer, Fragments, Licensed, User }
 import ./attribution { Attribution, Material, Year }
 import ./find_spots { FindSpot }
-import ./register
+import ./register { LockedObject }
 
 const max_fragments_per_searcher = 50_000
 
@@ -107,16 +107,22 @@ fn correct_fragment(user: User, edit tx: Tx, id: Int, patch: http.Patch<Details>
   claim if fails { find_spots.load never returned _ }
 
   // A refusal is never swallowed, since it's what undoes the save.
-  claim if succeeds { save_correction(_, user, _, _) returned _ }
+  claim if succeeds { save_correction(_, user, _, _, _) returned _ }
 
   before = error.found(tx.find<Correctable>(access.fragments_to_correct(user), id))
   details = patch.applied_to(before.details)
-  register.lock_objects_of(edit tx, [id])
-  save_correction(edit tx, user, before, details)
+  object = register.lock_object_of(edit tx, id)
+  save_correction(edit tx, user, object, before, details)
   show_fragment(user, edit tx, id)
 }
 
-fn save_correction(edit tx: Tx, user: User, before: Correctable, details: Details) {
+fn save_correction(
+  edit tx: Tx,
+  user: User,
+  object: LockedObject,
+  before: Correctable,
+  details: Details,
+) {
   // A searcher never redates anyone else's piece by way of their object, or overrules an officer.
   claim if succeeds and not user.is_officer and details.attribution != before.details.attribution {
     any load_say(_, id) returned say {
@@ -143,7 +149,7 @@ fn save_correction(edit tx: Tx, user: User, before: Correctable, details: Detail
     }
   }
 
-  register.reassess(edit tx, before.id)
+  register.reassess(edit tx, object)
 }
 
 // Who has a say in a fragment's attribution. `holder_ids` are its whole object's.

@@ -1,7 +1,17 @@
 // Loads objects for the rules to judge, and saves what they decide.
+//
+// An object is always locked before it or its fragments are changed. The rules then judge the rows
+// as they stand, so each route's own write has its place in the order:
+// - To confirm a fit, `join` and then mark the fit, or its own edges would count as taken.
+// - To withdraw a confirmed fit, mark it and then `separate`, or it would still hold its sides.
+// - To correct a fragment, `lock_object_of` it, save it and then `reassess` its object.
+//
+// `join` and `separate` take the lock themselves. `reassess` comes too late for that, so it has to
+// be given a `LockedObject`.
 import error
 import sql { Row }
 import server/db { Tx }
+import server/row
 import ./access { User }
 import ./attribution { Attribution }
 import ./joints { Edge, Joint }
@@ -23,13 +33,23 @@ pub fn JointRow.joint(self) -> Joint {
   }
 }
 
-// Call this before changing any fragment or object that's already there. Writers that lock in the
-// same order wait their turn. Otherwise they deadlock, which costs a second at every try.
-pub fn lock_objects_of(edit tx: Tx, fragment_ids: [Int]) {
+// Returns the ids of the objects that it has locked. Writers that lock in the same order wait their
+// turn. Otherwise they deadlock, which costs a second at every try.
+//
+// The ids are still right after a wait, since the transaction is serializable. If whoever it waited
+// for changed one of the objects, it's run again from the start.
+fn lock_objects_of(edit tx: Tx, fragment_ids: [Int]) -> List<Int> {
   ids = object_ids_of(edit tx, fragment_ids)
   _ = tx.all<Int>(
     "select id from {access.objects_to_regroup()} where id = any({ids}) order by id for no key update"
   )
+  ids
+}
+
+pub check LockedObject { id: Int }
+
+pub fn lock_object_of(edit tx: Tx, fragment_id: Int) -> LockedObject {
+  LockedObject { id: row.required(lock_objects_of(edit tx, [fragment_id]).first()) }
 }
 
 fn object_ids_of(edit tx: Tx, fragment_ids: [Int]) -> List<Int> {
@@ -38,22 +58,20 @@ fn object_ids_of(edit tx: Tx, fragment_ids: [Int]) -> List<Int> {
   )
 }
 
-// Some objects, with all of their fragments and confirmed fits.
-data Contents { object_ids: List<Int>, pieces: List<Piece>, confirmed: List<Joint> }
-
-fn load_objects_of(edit tx: Tx, fragment_ids: [Int]) -> Contents {
-  fragments = access.fragments()
-  object_ids = object_ids_of(edit tx, fragment_ids)
-  pieces = tx.all<Piece>("""
+fn load_pieces(edit tx: Tx, object_ids: [Int]) -> List<Piece> {
+  tx.all<Piece>("""
     select id, holder_id, edge_count, materials, earliest_year, latest_year
-    from {fragments} where object_id = any({object_ids}) order by id
+    from {access.fragments()} where object_id = any({object_ids}) order by id
     """)
-  confirmed = tx.all<JointRow>("""
+}
+
+fn load_confirmed_joints(edit tx: Tx, object_ids: [Int]) -> List<Joint> {
+  rows = tx.all<JointRow>("""
     select first_fragment_id, first_edge, second_fragment_id, second_edge
-    from {access.fits()} join {fragments} on fragment.id = first_fragment_id
+    from {access.fits()} join {access.fragments()} on fragment.id = first_fragment_id
     where status = 'confirmed' and object_id = any({object_ids})
     """)
-  Contents { object_ids, pieces, confirmed: confirmed.map(row => row.joint()) }
+  rows.map(one => one.joint())
 }
 
 fn save_object(edit tx: Tx, object: Object, pieces: [Piece]) {
@@ -79,44 +97,46 @@ fn refused(refusal: joints.Refusal) -> error.Error {
   error.conflict("{refusal.message}", code: "{refusal}")
 }
 
-// Returns the objects on the joint's two sides, and the one that they'd make.
-fn plan_join(edit tx: Tx, joint: Joint) -> (Contents, Object) {
-  sides = load_objects_of(edit tx, [joint.first.fragment_id, joint.second.fragment_id])
-  joined = joints.join(sides.pieces, sides.confirmed, joint) catch refusal { fail refused(refusal) }
-  (sides, joined)
+// Returns the object that the joint would make of those on its two sides, and all of its pieces.
+fn plan_join(edit tx: Tx, object_ids: [Int], joint: Joint) -> (Object, List<Piece>) {
+  pieces = load_pieces(edit tx, object_ids)
+  confirmed = load_confirmed_joints(edit tx, object_ids)
+  joined = joints.join(pieces, confirmed, joint) catch refusal { fail refused(refusal) }
+  (joined, pieces)
 }
 
-// Fails as confirming the joint would now, and changes nothing.
-pub fn check_join(edit tx: Tx, joint: Joint) { _ = plan_join(edit tx, joint) }
+// Fails as confirming the joint would now. It changes nothing, so it takes no lock.
+pub fn check_join(edit tx: Tx, joint: Joint) {
+  object_ids = object_ids_of(edit tx, [joint.first.fragment_id, joint.second.fragment_id])
+  _ = plan_join(edit tx, object_ids, joint)
+}
 
-// Call this before the fit is marked as confirmed, or it will find that its own edges are taken.
 pub fn join(edit tx: Tx, officer: User, joint: Joint) {
   proved require officer.is_officer
 
-  lock_objects_of(edit tx, [joint.first.fragment_id, joint.second.fragment_id])
-  (sides, joined) = plan_join(edit tx, joint)
-  save_object(edit tx, joined, sides.pieces)
+  object_ids = lock_objects_of(edit tx, [joint.first.fragment_id, joint.second.fragment_id])
+  (joined, pieces) = plan_join(edit tx, object_ids, joint)
+  save_object(edit tx, joined, pieces)
   tx.execute("""
-    delete from {access.objects_to_regroup()} where id = any({sides.object_ids}) and id <> {joined.id}
+    delete from {access.objects_to_regroup()} where id = any({object_ids}) and id <> {joined.id}
     """)
 }
 
-// Call this after the fit has stopped being confirmed.
 pub fn separate(edit tx: Tx, officer: User, joint: Joint) {
   proved require officer.is_officer
 
-  lock_objects_of(edit tx, [joint.first.fragment_id])
-  whole = load_objects_of(edit tx, [joint.first.fragment_id])
-  for part in splitting.split(whole.pieces, whole.confirmed) {
+  whole = lock_object_of(edit tx, joint.first.fragment_id)
+  pieces = load_pieces(edit tx, [whole.id])
+  for part in splitting.split(pieces, load_confirmed_joints(edit tx, [whole.id])) {
     object = objects.assemble(part) else panic("a part allows all that its whole object did")
     save_object(edit tx, object, part)
   }
 }
 
-// Call this after a fragment's attribution has changed. It fails if the object's fragments no
-// longer have a material and a year in common.
-pub fn reassess(edit tx: Tx, fragment_id: Int) {
-  pieces = load_objects_of(edit tx, [fragment_id]).pieces
+// Works out the object's attribution again. It fails if the object's fragments no longer have a
+// material and a year in common.
+pub fn reassess(edit tx: Tx, locked: LockedObject) {
+  pieces = load_pieces(edit tx, [locked.id])
   object = joints.object_of(pieces) catch refusal { fail refused(refusal) }
   save_object(edit tx, object, pieces)
 }
