@@ -8,7 +8,7 @@ limits src/main.stet
   // One file says which rows a statement can reach. Plain SQL can reach any.
   only src/access may use server/tables
   only src/register may use src/access.fragments_to_regroup
-  only src/register, src/fragments may use src/access.objects_to_regroup
+  only src/register may use src/access.objects_to_regroup
   only src/fits may use src/access.fits_to_decide
   only src/edges may use src/access.measurements_to_change
   nobody may use db.unchecked

@@ -171,7 +171,7 @@ Objects is tables.Shared { name = "object" }
 
 pub fn objects() -> sql.Rows<Objects> { Objects.rows().read_only() }
 
-// package.stet says which modules may call these two.
+// package.stet only lets register.stet call these two.
 pub fn fragments_to_regroup() -> sql.Writable<Fragments, sql.Everyone> { Fragments.rows() }
 pub fn objects_to_regroup() -> sql.Writable<Objects, sql.Everyone> { Objects.rows() }
 

@@ -82,13 +82,8 @@ fn record_fragment(searcher: Licensed, edit tx: Tx, new: NewFragment) -> Created
   }
 
   // A fragment starts as an object of its own, which has the same number.
+  id = register.add_object(edit tx, searcher.user.id, new.attribution)
   Attribution { materials, earliest_year, latest_year } = new.attribution
-  id = row.required(tx.execute_one<Int>("""
-    insert into {access.objects_to_regroup()}
-      (materials, earliest_year, latest_year, fragment_count, holder_ids)
-    values ({materials}::text[], {earliest_year}, {latest_year}, 1, array[{searcher.user.id}::bigint])
-    returning id
-    """))
   tx.execute("""
     insert into {own}
       (id, object_id, holder_id, description, materials, earliest_year, latest_year, edge_count)

@@ -74,6 +74,17 @@ fn load_confirmed_joints(edit tx: Tx, object_ids: [Int]) -> List<Joint> {
   rows.map(one => one.joint())
 }
 
+// Adds the object for a fragment that's being recorded, and returns its number.
+pub fn add_object(edit tx: Tx, holder_id: Int, attribution: Attribution) -> Int {
+  Attribution { materials, earliest_year, latest_year } = attribution
+  row.required(tx.execute_one<Int>("""
+    insert into {access.objects_to_regroup()}
+      (materials, earliest_year, latest_year, fragment_count, holder_ids)
+    values ({materials}::text[], {earliest_year}, {latest_year}, 1, array[{holder_id}::bigint])
+    returning id
+    """))
+}
+
 fn save_object(edit tx: Tx, object: Object, pieces: [Piece]) {
   proved require object.describes(pieces)
 
