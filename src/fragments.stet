@@ -1,4 +1,4 @@
-// The routes that record fragments, correct them and show them.
+// The routes that record fragments and show them.
 import error
 import json { Json }
 import sql { Row }
@@ -11,7 +11,7 @@ import server/verbs { Verbs }
 import ./access { Bearer, Fragments, Licensed, User }
 import ./attribution { Attribution, Material, Year }
 import ./find_spots { FindSpot }
-import ./register { LockedObject }
+import ./register
 
 const max_fragments_per_searcher = 50_000
 
@@ -19,10 +19,9 @@ pub fn add_routes(edit router: http.Router<Bearer>) {
   router.change("POST /fragments", record_fragment)
   router.query("GET /fragments", list_fragments)
   router.query("GET /fragments/:id", show_fragment)
-  router.change("PATCH /fragments/:id", correct_fragment)
 }
 
-type Description = Text where it.char_count() <= 2000, "must be at most 2,000 characters"
+pub type Description = Text where it.char_count() <= 2000, "must be at most 2,000 characters"
 
 // A fragment's broken edges are numbered from 1 to this.
 type EdgeCount = Int where 1 <= it <= 1000
@@ -34,7 +33,7 @@ data NewFragment is Json {
   find_spot: FindSpot,
 }
 
-data Fragment is Json {
+pub data Fragment is Json {
   id: Id<Fragments>,
   object_id: Int,
   holder_id: Int,
@@ -48,7 +47,7 @@ Fragment is Row { skip find_spot }
 Fragment is row_ids.Searchable { skip find_spot }
 
 // It has no find spot that's private to someone else.
-spec fn Fragment.is_safe_for(self, user: User) -> Bool {
+pub spec fn Fragment.is_safe_for(self, user: User) -> Bool {
   if @find_spot is some(spot) and find_spots.is_outsider(user, @holder_id) {
     spot.is_public
   } else {
@@ -94,71 +93,7 @@ fn record_fragment(searcher: Licensed, edit tx: Tx, new: NewFragment) -> Created
   Created(show_fragment(searcher.user, edit tx, id))
 }
 
-data Details is Json, Row { description: Description, attribution: Attribution }
-data Correctable is Row { id: Int, details: Details }
-
-fn correct_fragment(user: User, edit tx: Tx, id: Int, patch: http.Patch<Details>) -> Fragment {
-  claim if succeeds { result.is_safe_for(user) }
-  claim if fails { find_spots.load never returned _ }
-
-  // A refusal is never swallowed, since it's what undoes the save.
-  claim if succeeds { save_correction(_, user, _, _, _) returned _ }
-
-  before = error.found(tx.find<Correctable>(access.fragments_to_correct(user), id))
-  details = patch.applied_to(before.details)
-  object = register.lock_object_of(edit tx, id)
-  save_correction(edit tx, user, object, before, details)
-  show_fragment(user, edit tx, id)
-}
-
-fn save_correction(
-  edit tx: Tx,
-  user: User,
-  object: LockedObject,
-  before: Correctable,
-  details: Details,
-) {
-  // A searcher never redates anyone else's piece by way of their object, or overrules an officer.
-  claim if succeeds and not user.is_officer and details.attribution != before.details.attribution {
-    any load_say(_, id) returned say {
-      id == before.id
-        and not say.is_attributed_by_officer
-        and every holder_id in say.holder_ids { holder_id == user.id }
-    }
-  }
-
-  // A refusal below undoes this. It goes first, so that text which the database refuses gets 400.
-  rows = access.fragments_to_correct(user)
-  tx.save(rows, before, Correctable { id: before.id, details })
-  if details.attribution.is_shown_as(before.details.attribution) { return }
-
-  if user.is_officer {
-    tx.execute("update {rows} set is_attributed_by_officer = true where id = {before.id}")
-  } else {
-    say = load_say(edit tx, before.id)
-    if say.is_attributed_by_officer or say.holder_ids.any(holder_id => holder_id != user.id) {
-      fail error.forbidden(
-        "only a finds officer may change that attribution",
-        code: "not_an_officer",
-      )
-    }
-  }
-
-  register.reassess(edit tx, object)
-}
-
-// Who has a say in a fragment's attribution. `holder_ids` are its whole object's.
-data Say is Row { holder_ids: Set<Int>, is_attributed_by_officer: Bool }
-
-fn load_say(edit tx: Tx, id: Int) -> Say {
-  row.required(tx.one<Say>("""
-    select holder_ids, is_attributed_by_officer
-    from {access.fragments()} join {access.objects()} on object.id = object_id
-    where fragment.id = {id}
-    """))
-}
-
-fn show_fragment(user: User, edit tx: Tx, id: Int) -> Fragment {
+pub fn show_fragment(user: User, edit tx: Tx, id: Int) -> Fragment {
   claim if succeeds { result.is_safe_for(user) }
   claim if fails { find_spots.load never returned _ }
 

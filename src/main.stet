@@ -2,7 +2,8 @@
 // number of copies can share the database. NOTES.md lists the rules that must always hold.
 //
 // - attribution, objects, joints, splitting, fit_status and licences are the rules, with no I/O.
-// - accounts, fragments, find_spots, edges, candidates, fits and catalogue have the routes.
+// - accounts, fragments, corrections, find_spots, edges, candidates, fits and catalogue have the
+//   routes.
 // - register loads and saves objects, access says who reaches which rows, and database has the
 //   tables.
 // - turns keeps one account's requests from crowding out the others'.
@@ -19,6 +20,7 @@ import ./access { Bearer, Role }
 import ./accounts
 import ./database
 import ./fragments
+import ./corrections
 import ./find_spots
 import ./edges
 import ./candidates
@@ -54,20 +56,21 @@ claim never uses access.measurements_to_change except [edges.measure, edges.remo
 // Only one route corrects a fragment, and only the function whose claim says who may change an
 // attribution passes that on to the object.
 claim never uses access.fragments_to_correct except [
-  fragments.correct_fragment,
+  corrections.correct_fragment,
   access.measurements_to_change,
 ]
 
-claim never uses register.reassess except [fragments.save_correction]
+claim never uses register.reassess except [corrections.save_correction]
 
 // No route corrects or regroups a fragment until it has locked the objects, in the same
 // transaction.
-claim before fragments.save_correction inside db.change { register.lock_objects_of returned _ }
+claim before corrections.save_correction inside db.change { register.lock_objects_of returned _ }
 claim before access.fragments_to_regroup inside db.change { register.lock_objects_of returned _ }
 
 fn add_routes(edit router: http.Router<Bearer>) {
   accounts.add_routes(edit router)
   fragments.add_routes(edit router)
+  corrections.add_routes(edit router)
   find_spots.add_routes(edit router)
   edges.add_routes(edit router)
   candidates.add_routes(edit router)
