@@ -8,6 +8,7 @@ import server/row
 import server/verbs { Verbs }
 import ./access { Bearer, User }
 import ./attribution { Attribution }
+import ./attribution_rights { HoldersAndMark, Party }
 import ./find_spots
 import ./fragments { Description, Fragment }
 import ./register { LockedObject }
@@ -42,38 +43,35 @@ fn save_correction(
 ) {
   // A searcher never redates anyone else's piece by way of their object, or overrules an officer.
   claim if succeeds and not user.is_officer and details.attribution != before.details.attribution {
-    any load_say(_, id) returned say {
+    any load_holders_and_mark(_, id) returned loaded {
       id == before.id
-        and not say.is_attributed_by_officer
-        and every holder_id in say.holder_ids { holder_id == user.id }
+        and not loaded.is_attributed_by_officer
+        and every holder_id in loaded.holder_ids { holder_id == user.id }
     }
   }
 
-  // A refusal below undoes this. It goes first, so that text which the database refuses gets 400.
+  // This goes before the caller is judged, so that text which the database refuses gets 400 and not
+  // 403. A refusal below undoes it.
   rows = access.fragments_to_correct(user)
   tx.save(rows, before, Correctable { id: before.id, details })
   if details.attribution.is_shown_as(before.details.attribution) { return }
 
-  if user.is_officer {
-    tx.execute("update {rows} set is_attributed_by_officer = true where id = {before.id}")
-  } else {
-    say = load_say(edit tx, before.id)
-    if say.is_attributed_by_officer or say.holder_ids.any(holder_id => holder_id != user.id) {
-      fail error.forbidden(
-        "only a finds officer may change that attribution",
-        code: "not_an_officer",
-      )
-    }
+  party: Party = if user.is_officer { :officer } else { :holder(user.id) }
+  match attribution_rights.judge(party, load_holders_and_mark(edit tx, before.id)) {
+    :allowed => {}
+    :allowed_and_marked =>
+      tx.execute("update {rows} set is_attributed_by_officer = true where id = {before.id}")
+    :wrong_party => fail error.forbidden(
+      "only a finds officer may change that attribution",
+      code: "not_an_officer",
+    )
   }
 
   register.reassess(edit tx, object)
 }
 
-// Who has a say in a fragment's attribution. `holder_ids` are its whole object's.
-data Say is Row { holder_ids: Set<Int>, is_attributed_by_officer: Bool }
-
-fn load_say(edit tx: Tx, id: Int) -> Say {
-  row.required(tx.one<Say>("""
+fn load_holders_and_mark(edit tx: Tx, id: Int) -> HoldersAndMark {
+  row.required(tx.one<HoldersAndMark>("""
     select holder_ids, is_attributed_by_officer
     from {access.fragments()} join {access.objects()} on object.id = object_id
     where fragment.id = {id}

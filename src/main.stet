@@ -1,7 +1,8 @@
 // A register of river finds, which joins fragments into objects and separates them again. Any
 // number of copies can share the database. NOTES.md lists the rules that must always hold.
 //
-// - attribution, objects, joints, splitting, fit_status and licences are the rules, with no I/O.
+// - attribution, attribution_rights, objects, joints, splitting, fit_status and licences are the
+//   rules, with no I/O.
 // - accounts, fragments, corrections, find_spots, edges, candidates, fits and catalogue have the
 //   routes.
 // - register loads and saves objects, access says who reaches which rows, and database has the
