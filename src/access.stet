@@ -162,7 +162,7 @@ pub fn own_fragments(user: User) -> sql.Writable<Fragments, sql.Everyone> {
   Fragments.rows().restrict_to("holder_id = {user.id}")
 }
 
-pub fn fragments_to_correct(user: User) -> sql.Writable<Fragments, sql.Everyone> {
+pub fn fragments_to_correct_or_measure(user: User) -> sql.Writable<Fragments, sql.Everyone> {
   if user.is_officer { Fragments.rows() } else { own_fragments(user) }
 }
 
@@ -210,9 +210,10 @@ Measurements is tables.Shared {
 pub fn measurements() -> sql.Rows<Measurements> { Measurements.rows().read_only() }
 
 pub fn measurements_to_change(user: User) -> sql.Writable<Measurements, sql.Everyone> {
-  Measurements.rows().restrict_to(
-    "exists (select 1 from {fragments_to_correct(user)} where fragment.id = measurement.fragment_id)"
-  )
+  Measurements.rows().restrict_to("""
+    exists (select 1 from {fragments_to_correct_or_measure(user)}
+      where fragment.id = measurement.fragment_id)
+    """)
 }
 
 // ## Fits

@@ -5,13 +5,12 @@ import sql { Row }
 import server/db { Page, Tx }
 import server/http
 import server/owned
-import server/row
 import server/verbs { Verbs }
 import ./access { Bearer, Fragments, User }
 import ./attribution { Attribution, Material }
-import ./edges
 import ./find_spots
 import ./joints { Edge }
+import ./fit_sides
 
 pub fn add_routes(edit router: http.Router<Bearer>) {
   router.query("GET /fragments/:id/edges/:edge/candidates", list_candidates)
@@ -25,8 +24,8 @@ type Difference = Int where 0 <= it <= max_difference
 // Only an optional takes an empty value as left out.
 data Filter is http.Query { within_mm: Difference? = none }
 
-// The edge that's asked about. `attribution` is its whole object's.
-data Asked is Row {
+// The edge whose candidates are wanted. `attribution` is its whole object's.
+data AskedEdge is Row {
   fragment_id: Int,
   edge: Int,
   object_id: Int,
@@ -79,25 +78,26 @@ fn list_candidates(
   Page { items: page.items.map(item => item.candidate.shown(asked)), next: page.next }
 }
 
-fn find_free_edge(edit tx: Tx, edge: Edge) -> Asked {
-  _ = edges.find_piece(edit tx, edge)
+// Fails with 404 if there's no such edge, and with 409 if it has a partner.
+fn find_free_edge(edit tx: Tx, edge: Edge) -> AskedEdge {
   Edge { fragment_id, number } = edge
+  asked = error.found(tx.one<AskedEdge>("""
+    select fragment.id as fragment_id, {number}::bigint as edge, object_id, object.materials,
+      object.earliest_year, object.latest_year, length_mm, thickness_mm
+    from {access.fragments()}
+    join {access.objects()} on object.id = object_id
+    left join {access.measurements()} on fragment_id = fragment.id and edge = {number}
+    where fragment.id = {fragment_id} and {number}::bigint between 1 and edge_count
+    """))
   partner = tx.one<Int>("""
-    select other_fragment_id from {edges.confirmed_sides()}
+    select other_fragment_id from {fit_sides.confirmed_sides()}
     where fragment_id = {fragment_id} and edge = {number}
     """)
   if partner is not none {
     fail error.conflict("that edge already has a confirmed partner", code: "edge_taken")
   }
 
-  row.required(tx.one<Asked>("""
-    select fragment.id as fragment_id, {number}::bigint as edge, object_id, object.materials,
-      object.earliest_year, object.latest_year, length_mm, thickness_mm
-    from {access.fragments()}
-    join {access.objects()} on object.id = object_id
-    left join {access.measurements()} on fragment_id = fragment.id and edge = {number}
-    where fragment.id = {fragment_id}
-    """))
+  asked
 }
 
 // The search may weigh every edge in the register. Postgres guesses that each fragment has 1,000,
@@ -112,7 +112,7 @@ fn plan_for_one_pass(edit tx: Tx) {
 // This has to leave out all that joints.join refuses. The description and the materials are read by
 // subqueries, which only run for the rows on the page.
 fn candidates_for(
-  asked: Asked,
+  asked: AskedEdge,
   among: sql.Rows<Fragments>,
   within_mm: Difference,
 ) -> sql.Rows<CandidateRow> {
@@ -147,21 +147,21 @@ fn ranked(rows: sql.Rows<CandidateRow>) -> sql.Rows<Ranked> {
   "select *, 0 as never_null, coalesce(difference_mm, {max_difference + 1}) as rank from {rows}"
 }
 
-data RuledOut is Row { fragment_id: Int, edge: Int }
+data RuledOutEdge is Row { fragment_id: Int, edge: Int }
 
 // The edges that have a partner, and those whose fit with this one is waiting or was disproved. A
 // proposal that was only withdrawn doesn't count.
-fn ruled_out_for(asked: Asked) -> sql.Rows<RuledOut> {
+fn ruled_out_for(asked: AskedEdge) -> sql.Rows<RuledOutEdge> {
   tried = access.fits().where("status in ('proposed', 'rejected') or confirmed_at is not null")
   """
-    select fragment_id, edge from {edges.confirmed_sides()}
+    select fragment_id, edge from {fit_sides.confirmed_sides()}
     union all
-    select other_fragment_id, other_edge from {edges.sides_of(tried)}
+    select other_fragment_id, other_edge from {fit_sides.sides_of(tried)}
     where fragment_id = {asked.fragment_id} and edge = {asked.edge}
     """
 }
 
-fn CandidateRow.shown(self, asked: Asked) -> Candidate {
+fn CandidateRow.shown(self, asked: AskedEdge) -> Candidate {
   claim every material: Material, year: Int {
     result.joined_attribution.allows(material, year)
       == (asked.attribution.allows(material, year) and @attribution.allows(material, year))

@@ -27,7 +27,7 @@ fn correct_fragment(user: User, edit tx: Tx, id: Int, patch: http.Patch<Details>
   // A refusal is never swallowed, since it's what undoes the save.
   claim if succeeds { save_correction(_, user, _, _, _) returned _ }
 
-  before = error.found(tx.find<Correctable>(access.fragments_to_correct(user), id))
+  before = error.found(tx.find<Correctable>(access.fragments_to_correct_or_measure(user), id))
   details = patch.applied_to(before.details)
   object = register.lock_object_of(edit tx, id)
   save_correction(edit tx, user, object, before, details)
@@ -52,7 +52,7 @@ fn save_correction(
 
   // This goes before the caller is judged, so that text which the database refuses gets 400 and not
   // 403. A refusal below undoes it.
-  rows = access.fragments_to_correct(user)
+  rows = access.fragments_to_correct_or_measure(user)
   tx.save(rows, before, Correctable { id: before.id, details })
   if details.attribution.is_shown_as(before.details.attribution) { return }
 

@@ -9,6 +9,7 @@ import server/verbs { Verbs }
 import ./access { Bearer, User }
 import ./joints { Edge }
 import ./objects { Piece }
+import ./fit_sides { confirmed_sides }
 
 pub fn add_routes(edit router: http.Router<Bearer>) {
   router.query("GET /fragments/:id/edges", list_edges)
@@ -20,19 +21,14 @@ type Millimetres = Int where 1 <= it <= 2000
 
 data Measurement is Json { length_mm: Millimetres, thickness_mm: Millimetres }
 
-// Returns the edge's fragment, or fails with 404 if there's no such edge.
-pub fn find_piece(edit tx: Tx, edge: Edge) -> Piece {
-  piece = error.found(tx.find<Piece>(access.fragments(), edge.fragment_id))
-  if not (1 <= edge.number <= piece.edge_count) { fail error.not_found() }
-  piece
-}
-
-// Returns the edge's fragment if the user may measure it, which takes no licence.
+// Returns the edge's fragment if the user may measure it, which takes no licence. Otherwise, or if
+// there's no such edge, it fails with 404.
 fn find_to_measure(edit tx: Tx, user: User, edge: Edge) -> Piece {
   claim if succeeds { user.is_officer or user.id == result.holder_id }
   claim if succeeds { 1 <= edge.number <= result.edge_count }
 
-  piece = find_piece(edit tx, edge)
+  piece = error.found(tx.find<Piece>(access.fragments(), edge.fragment_id))
+  if not (1 <= edge.number <= piece.edge_count) { fail error.not_found() }
   if not user.is_officer and user.id != piece.holder_id { fail error.not_found() }
   piece
 }
@@ -61,22 +57,6 @@ fn remove_measurement(user: User, edit tx: Tx, id: Int, edge: Int) {
     "delete from {access.measurements_to_change(user)} where fragment_id = {id} and edge = {edge}"
   )
 }
-
-// A fit as one of its two edges sees it.
-pub data Side is Row { fragment_id: Int, edge: Int, other_fragment_id: Int, other_edge: Int }
-
-// A fit is stored one way round, so each gives two of these.
-pub fn sides_of(fits: sql.Rows<access.Fits>) -> sql.Rows<Side> {
-  """
-    select first_fragment_id as fragment_id, first_edge as edge,
-      second_fragment_id as other_fragment_id, second_edge as other_edge
-    from {fits}
-    union all
-    select second_fragment_id, second_edge, first_fragment_id, first_edge from {fits}
-    """
-}
-
-pub fn confirmed_sides() -> sql.Rows<Side> { sides_of(access.fits().where("status = 'confirmed'")) }
 
 data EdgeRow is Row {
   edge: Int,

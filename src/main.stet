@@ -7,6 +7,7 @@
 //   routes.
 // - register loads and saves objects, access says who reaches which rows, and database has the
 //   tables.
+// - fit_sides looks fits up by either edge, for edges and candidates.
 // - turns keeps one account's requests from crowding out the others'.
 
 import cores
@@ -56,7 +57,7 @@ claim never uses access.measurements_to_change except [edges.measure, edges.remo
 
 // Only one route corrects a fragment, and only the function whose claim says who may change an
 // attribution passes that on to the object.
-claim never uses access.fragments_to_correct except [
+claim never uses access.fragments_to_correct_or_measure except [
   corrections.correct_fragment,
   access.measurements_to_change,
 ]
