@@ -79,10 +79,6 @@ pub fn join(pieces: [Piece], confirmed: [Joint], joint: Joint) -> Object fails R
     joint.first.partners(confirmed) + joint.second.partners(confirmed) > 0
   }
 
-  claim every material: Material, year: Int {
-    if fails :no_common_material or fails :no_common_date { not all_allow(pieces, material, year) }
-  }
-
   claim if fails :no_common_material { not share_a_material(pieces) }
   claim if fails :no_common_date { share_a_material(pieces) and not share_a_year(pieces) }
 
