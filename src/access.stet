@@ -20,23 +20,23 @@ pub type Role = searcher | officer
 pub Role is Json
 pub Role is Row
 
-// The first migration adds this account, which is an officer's.
-pub const admin_id = 1
+// A migration adds this account. Its token is the setting ADMIN_TOKEN.
+pub const first_officer_id = 1
 
 // Who sent a request, as of when its headers arrived. ADMIN_TOKEN has no hash.
 pub type Bearer { pub readonly id: Int, token_hash: [u8; 32]? }
 
 data TokenOwner is Row { id: Int, role: Role }
 
-// The admin's token is a setting. Every other is stored, as its hash.
+// The first officer's token is a setting. Every other is stored, as its hash.
 pub fn sign_in(request: http.SignInRequest, admin_token: keys.Key) -> auth.SignIn<Bearer> {
   proof = auth.verify_key("ADMIN_TOKEN", request.bearer(), admin_token) catch e {
     return auth.key_unavailable(e)
   }
 
   if proof is not none {
-    admin = Bearer { id: admin_id, token_hash: none }
-    return auth.by_proof_lookup_with_id(proof, _ => :found(admin, Int(Role.officer)), account_of)
+    bearer = Bearer { id: first_officer_id, token_hash: none }
+    return auth.by_proof_lookup_with_id(proof, _ => :found(bearer, Int(Role.officer)), account_of)
   }
 
   auth.by_hash_with_id(request.bearer(), find_bearer, account_of)

@@ -38,7 +38,7 @@ fn add_account(officer: Officer, edit tx: Tx, new: NewAccount) -> Created<Accoun
 
 // The account's last token stops working.
 fn replace_token(officer: Officer, edit tx: Tx, id: Int) -> http.Response {
-  if id == access.admin_id {
+  if id == access.first_officer_id {
     fail error.conflict(
       "this account's token is ADMIN_TOKEN, so change that and restart the server",
       code: "token_is_a_setting",

@@ -9,6 +9,12 @@
 //   tables.
 // - fit_sides looks fits up by either edge, for edges and candidates.
 // - turns keeps one account's requests from crowding out the others'.
+//
+// A module's tests are beside it, and some others are about the whole server:
+// - main.tests compares it with the plain register in model.tests, by way of comparison.tests and
+//   the random steps in histories.tests.
+// - crashes, lists, repeats and upgrades each test what they're named for.
+// - scene and samples have the helpers that tests share.
 
 import cores
 import keys
@@ -81,6 +87,8 @@ fn add_routes(edit router: http.Router<Bearer>) {
   router.health("/healthz", () => true)
 }
 
+const max_body = 65_536
+
 // HOSTS lists the names that the server answers to, and DATABASE_URL names the database.
 pub fn main() {
   system.private_file_modes()  // so that this machine's other users can't read what it saves
@@ -91,7 +99,7 @@ pub fn main() {
     fail config.invalid("ADMIN_TOKEN", "it's under 16 bytes, so it could be guessed")
   }
 
-  http_config = http.Config { max_body: turns.max_body, staff_role: Int(Role.officer) }
+  http_config = http.Config { max_body, staff_role: Int(Role.officer) }
 
   // Check the settings first, since a migration can't be undone.
   http_config.validate(host)
@@ -111,7 +119,7 @@ pub fn main() {
           request => access.sign_in(request, admin_token),
           http.json_errors,
           add_routes,
-          order: turns.ByAccount {},
+          order: turns.ByAccount { max_body },
         )
       }
     })

@@ -10,7 +10,7 @@ import ./database
 import ./main
 import ./samples
 
-const admin_token: Str = "the admin's token for tests"
+const admin_token: Str = "the first officer's token for tests"
 
 // The test database accepts any client, so its password is empty.
 pub fn fake_keys() -> FakeKeys {
@@ -23,8 +23,8 @@ pub fn with_token(name: Str, token: Str) -> TestClient {
   as_user(name).with_header("authorization", "Bearer {token}")
 }
 
-// This is account 1, so those that a test adds are numbered from 2.
-pub fn officer() -> TestClient { with_token("admin", admin_token) }
+// The first officer is account 1, so those that a test adds are numbered from 2.
+pub fn officer() -> TestClient { with_token("first officer", admin_token) }
 
 pub fn add_account(name: Str, role: Str) -> TestClient {
   body = json.object().put("name", name).put("role", role).finish()

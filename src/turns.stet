@@ -5,8 +5,6 @@ import server/http
 import server/slots
 import ./access { Bearer }
 
-pub const max_body = 65_536
-
 // These are for one account on one copy of the server, which has 16 connections by default.
 const max_running = 4
 const max_wait = 10s
@@ -14,7 +12,8 @@ const max_wait = 10s
 // A request that's waiting holds no connection, but thousands of them would fill the server.
 const running_or_waiting = slots.Limit { name: "requests", max_per_key: 100 }
 
-pub data ByAccount {}
+// A body is read before its request takes a turn, so this needs the server's limit on its size.
+pub data ByAccount { max_body: Size }
 
 pub ByAccount is http.Order<Bearer> {
   fn answer(
@@ -28,7 +27,7 @@ pub ByAccount is http.Order<Bearer> {
 
     // A request mustn't hold a turn while its body trickles in, even after its token is replaced.
     // If the body is refused, `run` says so.
-    arrived.read_body(steps, max_body) catch _ {}
+    arrived.read_body(steps, @max_body) catch _ {}
 
     in_turn("account {caller.id}", () => arrived.run(steps, route))
       else fail error.new(429, "you have sent too many requests at once", code: "too_many_at_once")

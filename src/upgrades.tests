@@ -43,11 +43,12 @@ test "the rules about objects can be added to a register that's in use" {
 
 test "a token that an earlier release issued for the first officer is ended, and no other" {
   rows: Sql = """
-    update account set token_hash = sha256('the second token of the admin');
+    update account set token_hash = sha256('a stored token for account 1');
     insert into account (name, role, token_hash) values ('flo', 'officer', sha256('the token of flo'))
     """
   with_server_upgraded_from(:object_rules, rows, () => {
-    expect scene.with_token("admin", "the second token of the admin").get("/me").status() == 401
+    expect scene.with_token("first officer", "a stored token for account 1").get("/me").status()
+      == 401
     expect scene.with_token("flo", "the token of flo").get("/me").int_at("id") == 2
     expect scene.officer().get("/me").int_at("id") == 1
   })
