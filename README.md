@@ -1,16 +1,28 @@
 # Fragments That Fit Together
 
-A register of river finds, as an HTTP service on Postgres. Licensed searchers record fragments and propose fits between their broken edges. When a finds officer confirms a fit, the fragments become one object with a narrower date, and when the fit is withdrawn they come apart again. To help find a fit, edges can be measured, and the register lists each one's possible partners. NOTES.md has the finer rules and the known limits.
+Searchers on the Thames foreshore sometimes find pieces of the same pot, years apart. This register lets them record what they find, look for the pieces that match, and have a finds officer confirm that they belong together. It's an HTTP service that keeps its data in Postgres.
+
+- A **fragment** is one broken piece. Its broken edges are numbered, and each can be measured.
+- Its **holder** is the licensed searcher who recorded it.
+- Its **find spot** says where it was found, in free text. That's private unless the holder publishes it.
+- Its **attribution** lists the materials that it could be made of, and the range of years in which it could have been made.
+- A **fit** says that an edge of one fragment meets an edge of another. A searcher proposes it, and a finds officer confirms or rejects it. The two edges of a confirmed fit are each other's **partners**.
+- An **object** is a group of fragments that confirmed fits connect, or a lone fragment. Its attribution is what all its fragments allow, so a join can narrow its date. It's **shared** if several people hold its fragments, and it can come apart again when a fit is withdrawn.
+
+NOTES.md has the finer rules and the known limits.
 
 ## Running it
 
-It needs Postgres 14 or later, with DATABASE_URL naming a database. It makes its own tables, and several copies can share them.
+You need Stet, curl, openssl and an installed Postgres 14 or later. Run this in bash, from the project's folder. It builds the server, starts it, and waits until it's ready. The script with-database starts Postgres, and sets DATABASE_URL for the server to a database there.
 
-    stet release
-    export ADMIN_TOKEN=$(openssl rand -hex 16)    # signs in the first finds officer
-    out/main &                                    # listens on 127.0.0.1:8080, or on HOST and PORT
+    stet build
+    export ADMIN_TOKEN=$(openssl rand -hex 16)    # signs in account 1, the first officer
+    export DATA=$(mktemp -d)                      # a new folder, so the database starts empty
+    unset DATABASE_URL
+    kit/bin/with-database tmp/main > "$DATA/server.log" 2>&1 &
+    curl -fs --retry 60 --retry-delay 1 --retry-connrefused -o /dev/null 127.0.0.1:8080/healthz
 
-Ann and Bo each find a piece of the same jug:
+The first officer gives Ann and Bo each an account, a licence and a token.
 
     api() { curl -s -w '\n' -H "Authorization: Bearer $1" -X "$2" "127.0.0.1:8080$3" ${4:+--json} ${4:+"$4"}; }
 
@@ -20,6 +32,8 @@ Ann and Bo each find a piece of the same jug:
     api $ADMIN_TOKEN PUT /accounts/3/licence '{"number": "PLA-771", "expires_on": "2035-12-31"}'
     ANN=$(api $ADMIN_TOKEN POST /accounts/2/token | cut -d'"' -f4)
     BO=$(api $ADMIN_TOKEN POST /accounts/3/token | cut -d'"' -f4)
+
+They each record a piece of the same jug, and measure one of its edges. Bo looks for a match and proposes the fit, which the officer confirms and later withdraws.
 
     api $ANN POST /fragments '{"description": "Bearded face", "edge_count": 3,
       "attribution": {"materials": ["stoneware"], "earliest_year": 1550, "latest_year": 1700},
@@ -37,13 +51,16 @@ Ann and Bo each find a piece of the same jug:
     api $BO GET '/objects?shared=true'        # one object, of stoneware, from 1620 to 1700
     api $BO GET '/fragments?object_id=1'      # both pieces, without Ann's find spot
     api $ADMIN_TOKEN POST /fits/1/withdraw    # two objects again
+    kill $!                                   # stops the server and its database
+
+For real use, build it with `stet release`, and run `out/main` with ADMIN_TOKEN and a database of your own, as in `DATABASE_URL=postgres://finds:secret@localhost/finds`. It makes its own tables, and several copies can share them. It listens on 127.0.0.1:8080 unless you set HOST and PORT. ADMIN_TOKEN needs at least 16 bytes, and to replace it you change the setting and restart every copy.
 
 ## Routes
 
 | Route | Who | What it does |
 |-|-|-|
 | `POST /accounts` | An officer | Adds a `searcher` or an `officer` |
-| `POST /accounts/:id/token` | An officer | Issues a token, which ends the last one. Account 1's is ADMIN_TOKEN, so it gets 409 |
+| `POST /accounts/:id/token` | An officer | Issues a token, which ends the last one. The first officer's is ADMIN_TOKEN, so account 1 gets 409 |
 | `GET /token_issues` | An officer | Lists every token issued, replaced or not, oldest first, with its `id`, `account_id`, `issued_by` and `issued_at` |
 | `PUT /accounts/:id/licence` | An officer | Records or renews a licence. A past date revokes it |
 | `GET /me`, `/accounts`, `/accounts/:id` | Any account | Shows names and roles |
@@ -61,13 +78,21 @@ Ann and Bo each find a piece of the same jug:
 | `GET /objects`, `/objects/:id` | Any account | `shared=true` lists those held by several people. Also filters by `holder_id` |
 | `GET /healthz` | Anyone | Says whether the server is ready |
 
-A list has up to 100 `items`, or `limit`. Pass its `next` as `after` for the following page. src/attribution.stet lists the materials.
+A page of a list has up to 100 `items`, or up to a `limit` of 1 to 100. Pass its `next` as `after` to get the following page. The materials are listed in src/attribution.stet.
 
-A candidate is an edge with which a fit could be proposed now, unless that fit has been rejected, or withdrawn after being confirmed. If both are measured, `difference_mm` is the gap between their lengths plus the gap between their thicknesses, and it's at most `within_mm`, which can be 0 to 4,000, and is 5 if it's left out or empty. `joined_attribution` is what the resulting object would have.
+A candidate is an edge with which a fit could be proposed now, unless that fit has been rejected, or withdrawn after being confirmed. If both edges are measured, `difference_mm` is the gap between their lengths plus the gap between their thicknesses. It's at most `within_mm`, which can be 0 to 4,000, and is 5 if it's left out. `joined_attribution` is what the resulting object would have.
 
 `place` keeps the fragments, or the candidates, whose own find spot has that text anywhere in it. A to Z match in either case, and every other character only matches itself. It only looks in the spots that the caller may see, so **a searcher never finds someone else's fragment by a private spot.**
 
-A refused fit gets 409, with one of these as its `code`: `same_fragment`, `no_such_edge`, `edge_taken`, `no_common_material`, `no_common_date`, `already_proposed`, `wrong_status` or `over_quota`.
+A refused fit gets 409, with one of these as its `code`: `same_fragment`, `no_such_edge`, `edge_taken`, `no_common_material`, `no_common_date`, `already_proposed`, `wrong_status` or `over_quota`. A correction is refused in the same way if it would leave its object with no common material or date.
+
+### Repeating a write safely
+
+If a write gets no reply, or a 500, 503 or 504, it may or may not have been saved. So give each write a new random key, in a header such as `idempotency-key: 6f1c9e0b7d25a843`, and send the same key, path and body when you try again.
+
+- If the write was saved, the repeat gets the first reply, and nothing is done twice. If it wasn't saved, or was refused, it's tried afresh.
+- A key belongs to your account, and lasts for a day. A different write under the same key gets 409 `key_reused`.
+- `POST /accounts/:id/token` ignores the key, since tokens aren't stored. Each repeat issues a new token, and only the last one works.
 
 ### Shutting someone out
 
@@ -84,65 +109,26 @@ An officer sees each token that they issue, so they may have more than their own
 
 Each copy of the server runs four of an account's requests at a time, and the others wait their turn. A request gets 429 `too_many_at_once` if it has waited 10 s, or if 100 of that account's are already running or waiting. Nothing of it is saved, so it can be sent again. Someone who sends one request at a time never gets that. One account can hold four of a copy's 16 database connections, so don't lower SQL_POOL.
 
-## What's proved, and what isn't
+## What's proved, and what's only tested
 
-The proofs cover the code that decides. They can't see inside SQL, and say nothing of timing or crashes. So for every rule below, it's only tested that callers are signed in as the right person, that the right rows are loaded, and that what was decided is what's saved.
+`stet prove --thorough` checks the proofs, and `stet test --thorough --scripts` runs the tests. The proofs cover the code that decides, but they can't see inside SQL, and say nothing of timing or crashes. So **it's only tested that callers are signed in as the right person, that the right rows are loaded, that what was decided is saved, and that those who may do something are let in.** Where the database checks a rule, it does so at each commit, whichever route wrote. The rules are numbered as in NOTES.md.
 
-**Proved of fits and objects:**
-- An accepted fit never gives an edge a second partner.
-- A fit is judged sound exactly when it's between free edges of two fragments, and all the fragments of the resulting object have a material and a year in common.
-- When a fit or a correction is refused for having nothing in common, the refusal names the material if none is shared, and otherwise the date.
-- An object that's made by a join, a split or a correction has exactly the materials and years that all its fragments allow, and exactly their holders.
-- After a split, two fragments are together exactly when the remaining fits connect them, and none is lost or in two objects.
-- Confirming or withdrawing a fit only joins or splits objects if the caller is a finds officer.
-- The only decision that a searcher is allowed is to withdraw a waiting proposal of their own. No route decides a fit without first checking its caller.
+1. **An edge has at most one partner.** The database checks this. It's proved that a fit is judged sound exactly when it's between free edges of two fragments, and the resulting object has a material and a year. That each route has its fit judged is only tested.
+2. **An object shows just what all its fragments allow.** The database checks this, and the object's holders. Both are also proved of the object that a join, a split or a correction makes, as is that a refusal names the material if none is shared, and otherwise the date.
+3. **Confirmed fits make the objects.** The database checks this, though an object that's older than that check is only checked when it next changes. It's proved that a split keeps together exactly the fragments that the remaining fits connect, and loses none.
+4. **A holder never changes.** The database checks this.
+5. **A private find spot stays private.** It's proved that a fragment is only shown with its private spot to its holder or an officer, and looks the same to others whatever that spot says. The compiler checks that spots are only read to show a fragment or to search by place. It's only tested that a spot is saved as private, and **that no search or list gives one away.**
+6. **Only an officer confirms or undoes a fit.** It's proved that no route decides a fit without first judging its caller, and that a searcher is only allowed to withdraw a waiting proposal of their own. That a proposal is saved as waiting is only tested.
+7. **The list of shared objects is exact.** This is only tested.
+8. **A replaced token is refused.** This is only tested. The database checks that the first officer has no second token.
+9. **An edge's candidates are exact.** Which edges are offered, and their order, are only tested. It's proved that `joined_attribution` has exactly what both objects allow.
+10. **Only its holder or an officer measures an edge.** It's proved that no route changes a measurement without first checking its caller, and the compiler checks that a join or a split can't. That it changes the edge that was checked is only tested.
+11. **A search by place only narrows a list.** This is only tested.
+12. **Whatever that search finds has the text.** This is only tested.
+13. **One account can't stall the others.** This is only tested, on every route.
+14. **Only an officer changes a shared or an officer's attribution.** It's proved that a searcher's change of materials or years is only accepted if they hold the whole object, and the fragment isn't marked as changed by an officer. The database never lets that mark be cleared. It's only tested that an officer's change leaves the mark, that reordering the materials is a change, and that a refusal saves nothing.
+15. **Every token is on record.** The database checks this for each new token, though its owner could drop the check or empty the table. That a record names the right officer is only tested.
 
-It isn't proved that each route applies the first five rules. That a proposal is judged and saved as waiting is only tested. That a confirmation joins, a withdrawal splits and a correction does neither is tested, and checked by the database.
+It's also proved that no route corrects, joins or splits fragments without first calling the function that locks objects. That it locks the right ones is only tested, as are licences, quotas, filters, repeated writes, upgrades and speed.
 
-**Proved of corrections:**
-- A searcher's correction of a fragment's materials or years is only accepted if they hold all of its object, and it isn't marked as changed by an officer.
-- No route corrects, joins or splits fragments without first calling the function that locks objects.
-
-It's only tested that a refused correction saves nothing, that an officer's change leaves that mark, that reordering the materials counts as a change, that those who may correct are let in, and that the right objects are locked.
-
-**Proved of find spots:**
-- When a fragment is recorded, corrected, shown or listed, the reply only has its private find spot if the caller is its holder or a finds officer. Holding another piece of its object isn't enough.
-- To anyone else, the fragment looks the same whatever its private spot says. No request is refused because of a spot that was loaded to be shown.
-- Without `place`, listing candidates reads no find spot.
-
-These go by whether the database says that a spot is private. It's only tested that a spot is saved as private unless its holder publishes it, and that those who may see it are shown it. **That a search by place gives no private spot away is also only tested,** as is that no list is filtered or sorted by one.
-
-**Proved of measurements and candidates:**
-- No route changes a measurement without first checking that its caller is a finds officer or the fragment's holder. It's only tested that the edge that's changed is the one that was checked, and that those who may measure are let in.
-- A candidate's `joined_attribution` has exactly the materials and years that both objects allow.
-
-Which edges are candidates, their order, and which items a search by place keeps are only tested.
-
-**Checked by the compiler:**
-- Only the two routes for measurements may change one, so a join or a split can't.
-- The code for fits and objects may not read find spots.
-- Apart from saving a holder's own, find spots are only read to show a fragment, or to search fragments or candidates by place.
-- No route may use the server library's own signed-in callers, which would miss a token that's replaced while a request is arriving.
-
-**Checked by the database at each commit,** whichever route wrote:
-- An edge has at most one confirmed partner.
-- An object has exactly the materials and years that all its fragments allow, which is at least one of each. It has exactly their holders and their count, and the number of the first.
-- Two fragments are in one object exactly when confirmed fits connect them. An object that was saved before this rule was added is only checked when it next changes.
-- A fragment's holder never changes, and a fit is never deleted.
-- The mark of an officer's change to an attribution is never cleared.
-- A measurement has a length and a thickness, each from 1 to 2,000.
-- The first officer has no token besides ADMIN_TOKEN.
-- Each new token has a record of its issue, which is never changed or deleted. That doesn't stop the database's owner from emptying the table or dropping the rule.
-
-**Only tested:**
-- That no route gives a private find spot away. Every route is tried by the holder of another piece, who has to get the same replies wherever the private one was found, even to searches by place. That's done after a join and after a split, for a spot that was always private and for one that was published and then hidden.
-- The query that lists shared objects, and the server as a whole. It's compared with a plain model over random proposals, confirmations, rejections, withdrawals, corrections and measurements, by three holders and an officer.
-- That an edge's candidates are exactly those that the rules allow, in order and across pages. They're compared with the same model, as are the lists of edges. Offered fits are proposed to see that they're accepted, and each offer has to be made both ways.
-- That a search by place keeps exactly the items whose spot the caller may see and has the text, unchanged and in order. Each holder and the officer make random searches as spots are corrected, published and hidden, and the model says which items of the whole list should be left.
-- That a page of candidates, or of a search by place, comes within a second among 50,000 fragments of four edges. It took up to 0.6 s on four cores, for one caller at a time, with places of 500 ASCII characters. test/large_register.py checks that, and needs psql. NOTES.md says where it's slower.
-- That one account can't keep the others waiting. Every route is sent 20 times at once while the database is stalled. slow/busy_searcher.py, which the gate doesn't run, does it with up to 8,000 real searches among 20 million edges.
-- That a holder who keeps correcting a piece doesn't hold up its fit. test/busy_holder.py times each step, on two real copies of the server.
-- That a token's record names the officer who asked for it, and that only officers read those records. An officer who keeps issuing tokens can't delay their own replacement, or finish issuing one after it.
-- That a replaced token is refused, even in a request that was still arriving.
-- Licences and what a searcher can still do without one, the other permissions, quotas and filters.
-- Requests that race, crashes during a join, a split or a correction, and an object of 1,024 fragments on two real copies of the server.
+The tests compare the server with a plain model over random histories, and try races and crashes. The scripts in test/, which need Python and psql, try the built server on two copies and among 50,000 fragments. You have to run slow/busy_searcher.py by hand, which tries rule 13 under real load.
